@@ -1,0 +1,45 @@
+fn date(text: Str) -> time.Date { time.Date.read(text) else panic("that's a date") }
+fn length(text: Str) -> Length { Length.read(text) else panic("that's a length") }
+
+fn table_from(day: Str) -> RateTable {
+  RateTable { from: date(day), per_song: 0.091, per_minute: 0.0175 }
+}
+
+test "a length is minutes and two digits of seconds" {
+  expect length("4:05").seconds == 245
+  expect length("74:00").seconds == 4440
+  expect Length.read(each("", "4", "4:5", "4:60", "0:00", "-1:30", "1:+3", "1:02:03", ":30"))
+    is none
+  expect Length.read("999999999999999999:00") is none
+}
+
+test "a length reads back" (any_length: Length) { expect Length.read("{any_length}") == any_length }
+
+test "a song over five minutes earns by each minute that it starts" {
+  rates = table_from("2006-01-01")
+  expect rates.full_rate(length("0:01")) == 0.091
+  expect rates.full_rate(length("5:00")) == 0.091
+  expect rates.full_rate(length("5:01")) == 0.105
+  expect rates.full_rate(length("6:00")) == 0.105
+  expect rates.full_rate(length("6:01")) == 0.1225
+}
+
+test "a table is in force from its first day until the next one's, in any order" {
+  tables = [table_from("2024-01-01"), table_from("2006-01-01"), table_from("2023-01-01")]
+  expect table_on(tables, date("2005-12-31")) is none
+  expect table_on(tables, date("2022-12-31")) == tables[1]
+  expect table_on(tables, date("2023-01-01")) == tables[2]
+  expect table_on(tables, date("9999-12-31")) == tables[0]
+}
+
+test "an amount is rounded once, after it's multiplied by the copies" {
+  three_quarters = Price { rate: 0.091, percent: 75 }
+  expect three_quarters.amount(100_000, 100) == 6825
+  expect three_quarters.amount(100_000, 33.3333) == 2275
+  expect three_quarters.amount(20, 100) == 1.37  // exactly 1.365
+  expect three_quarters.amount(1, 5) == 0
+}
+
+test "an amount that can't be held is refused" {
+  expect Price { rate: 0.091, percent: 100 }.amount(Int.max_value(), 100) fails TooLarge {}
+}
