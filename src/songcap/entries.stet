@@ -1,0 +1,54 @@
+// An album as the clerk enters it. These types check each value by itself, and `Album.new` checks
+// that they fit together.
+import json { Json }
+import time
+import unicode
+import ./rates { Count, Length, Percent, Percentage, RateTable }
+
+// Names are printed on statements, and matched exactly.
+pub type Name = Text
+  where is_name(it), "can't be empty, begin or end with a space, or have control characters"
+
+pub type SharePercent = Percentage where 0 < it <= 100, "must be above 0 and at most 100"
+
+pub data AlbumEntry {
+  title: Name,
+  artist: Name,
+  contract: Contract,
+  rate_tables: List<RateTable>,
+  writers: List<Writer>,
+  tracks: List<Track>,
+  editions: List<EditionEntry>,
+}
+
+pub AlbumEntry is Json
+
+// The contract's clause on the songs that the artist controls.
+pub data Contract {
+  // The percent of the statutory rate that the artist's shares are paid, before any squeeze.
+  controlled_percent: Percent,
+  // The cap for each copy is this many times `cap_percent` of the statutory rate per song.
+  cap_songs: Count,
+  // If it's none, it's the same as `controlled_percent`.
+  cap_percent: Percent? = none,
+  // Freezes the cap and the artist's rate at this day's table. If it's none, they follow the
+  // sale's.
+  rate_date: time.Date? = none,
+  // Whether the artist's long songs earn by the minute, as outside writers' do.
+  pays_long_songs: Bool = false,
+}
+
+// `controlled` has no default, since a wrong guess would cut an outside writer's pay.
+pub data Writer { name: Name, publisher: Name, controlled: Bool }
+
+pub data Track { title: Name, length: Length, shares: List<Share> }
+pub data Share { writer: Name, percent: SharePercent }
+
+// `tracks` are titles. `cap_songs` replaces the contract's, as for a deluxe edition or a single.
+pub data EditionEntry { name: Name, tracks: List<Name>, cap_songs: Count? = none }
+
+fn is_name(text: Str) -> Bool {
+  not text.is_empty()
+    and unicode.trim(text) == text
+    and not text.char_list().any(char => char.is_unsafe_to_print())
+}
