@@ -1,0 +1,109 @@
+// Settles the copies of one edition that were sold under one rate table. The cap is for each copy,
+// so room that's left in one batch never makes up for another's excess.
+import ./album { Album, Credit, Edition }
+import ./cap { Demand }
+import ./money { Amount, TooLarge }
+import ./rates { Count, Millionths, Price, RateTable }
+
+// `due` is what the share would be paid if there were no cap.
+pub data Payment { credit: Credit, price: Price, due: Amount, paid: Amount }
+
+// Only this module can make or change a Batch, so these rules hold for every one that's reported.
+pub type Batch {
+  pub readonly rates: RateTable,
+  pub readonly copies: Count,
+  pub readonly cap_price: Price,
+  pub readonly cap: Amount,
+  pub readonly payments: List<Payment>,
+  pub readonly label_cost: Amount,
+  pub readonly artist_charge: Amount,
+}
+  claim every payment in @payments { 0 <= payment.paid <= payment.due }
+  claim every payment in @payments {
+    payment.credit.standing == :controlled or payment.paid == payment.due
+  }
+  claim @payments.sum(payment => payment.paid.units) == @label_cost.units + @artist_charge.units
+  claim @label_cost.units == min(@cap.units, @payments.sum(payment => payment.due.units))
+
+pub fn Batch.settle(album: Album, edition: Edition, rates: RateTable, copies: Count) -> Batch {
+  claim if succeeds {
+    result.copies == copies and result.payments.size == edition.credits.size
+  }
+
+  claim if succeeds {
+    every i, payment in result.payments {
+      payment.credit == edition.credits[i]
+        and payment.price.comes_to(payment.due, copies, payment.credit.share)
+    }
+  }
+
+  // Nothing in the contract has a say in what an outside writer is paid.
+  claim if succeeds {
+    every payment in result.payments {
+      if payment.credit.standing == :outside {
+        is_full_price(payment.price, payment.credit, rates)
+          and payment.price.comes_to(payment.paid, copies, payment.credit.share)
+      }
+    }
+  }
+
+  cap_price = cap_price_of(album, edition, rates)
+  limit = cap_price.amount(copies, 100)
+
+  var payments = List<Payment>()
+  for credit in edition.credits {
+    price = price_of(album, credit, rates)
+    payments.push(Payment { credit, price, due: price.amount(copies, credit.share), paid: 0 })
+  }
+
+  fit = cap.fit(limit, payments.map(each => Demand {
+    standing: each.credit.standing,
+    due: each.due,
+  }))
+
+  for i in 0..payments.size { payments[i].paid = fit.paid[i] }
+
+  Batch {
+    rates,
+    copies,
+    cap_price,
+    cap: limit,
+    payments,
+    label_cost: fit.label_cost,
+    artist_charge: fit.artist_charge,
+  }
+}
+
+spec fn is_full_price(price: Price, credit: Credit, rates: RateTable) -> Bool {
+  by_length = rates.per_minute.units * ((credit.length.seconds + 59) / 60)
+  price.percent == 100 and price.rate.units == max(rates.per_song.units, by_length)
+}
+
+// What the cap took from the artist's own shares.
+pub fn Batch.cut(self) -> Amount { money.total(@payments.map(payment => payment.cut())) }
+
+pub fn Payment.cut(self) -> Amount { @due - @paid }
+
+fn price_of(album: Album, credit: Credit, rates: RateTable) -> Price {
+  match credit.standing {
+    :outside => Price { rate: rates.full_rate(credit.length), percent: 100 }
+    :controlled => {
+      agreed = album.frozen_rates else rates
+      rate = if album.contract.pays_long_songs {
+        agreed.full_rate(credit.length)
+      } else {
+        agreed.per_song
+      }
+
+      Price { rate, percent: album.contract.controlled_percent }
+    }
+  }
+}
+
+fn cap_price_of(album: Album, edition: Edition, rates: RateTable) -> Price {
+  per_song = (album.frozen_rates else rates).per_song
+  Price {
+    rate: Millionths.units(per_song.units.checked_mul(edition.cap_songs) else fail TooLarge {}),
+    percent: album.contract.cap_percent else album.contract.controlled_percent,
+  }
+}

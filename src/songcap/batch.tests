@@ -1,0 +1,47 @@
+import ./entries { AlbumEntry }
+import ./samples { date, small_album }
+
+// Settles 1,000 copies of the sample's CD under its second table, after a change to its entries.
+// The statutory rate is then $0.20 a song, or $0.04 a minute.
+fn settled(change: fn(edit AlbumEntry)) -> Batch {
+  var entry = small_album()
+  change(edit entry)
+  album = Album.new(entry)
+  Batch.settle(album, album.editions[0], album.rate_tables[1], 1000)
+}
+
+// These are Ann's on "Own", Ann's and Bo's on "Duet", and Cy's on "Cover".
+fn Batch.paid(self) -> List<Amount> { @payments.map(payment => payment.paid) }
+
+test "a co-written song is reduced only in the artist's share" {
+  batch = settled(_ => {})
+  expect batch.payments.map(payment => payment.due) == [150, 75, 100, 200]
+  expect batch.paid() == [100, 50, 100, 200]
+  expect batch.cap == 450 and batch.label_cost == 450
+  expect batch.cut() == 75 and batch.artist_charge == 0
+}
+
+test "a frozen rate holds back the cap and the artist, but not outside writers" {
+  batch = settled(entry => entry.contract.rate_date = date("2024-12-31"))
+  expect batch.payments.map(payment => payment.due) == [75, 37.50, 100, 200]
+  expect batch.paid() == [0, 0, 100, 200]
+  expect batch.label_cost == 225 and batch.artist_charge == 75
+}
+
+test "a cap may be at a higher percent than the artist's rate" {
+  batch = settled(entry => entry.contract.cap_percent = 100)
+  expect batch.paid() == [150, 75, 100, 200]
+  expect batch.cap == 600 and batch.label_cost == 525
+}
+
+test "an outside writer's long song earns by the minute" {
+  expect settled(entry => entry.editions[0].tracks = ["Epic"]).paid() == [320]
+}
+
+test "the artist's long song earns by the minute only if the contract says so" {
+  expect settled(entry => entry.contract.pays_long_songs = true).payments[0].due == 210
+}
+
+test "a cap that can't be held is refused" {
+  expect settled(entry => entry.contract.cap_songs = Int.max_value()) fails TooLarge {}
+}
