@@ -1,0 +1,45 @@
+import ./samples { date, small_album }
+
+fn settled(rows: Str) -> Ledger {
+  Ledger.settle(Album.new(small_album()), sales_from_csv("edition,date,copies\n{rows}"))
+}
+
+test "sales are gathered by edition and rate table, oldest first" {
+  ledger = settled("CD,2025-01-01,7\nCD, 2024-12-31, 20\nDeluxe,2021-06-01,3\nCD,2020-01-01,100\n")
+  expect ledger.accounts.map(account => account.edition) == ["CD", "Deluxe"]
+  expect ledger.accounts[0].batches.map(batch => (batch.rates.per_song, batch.copies))
+    == [(0.10, 120), (0.20, 7)]
+  expect ledger.accounts[1].batches.map(batch => batch.copies) == [3]
+}
+
+test "an edition with no sales has no batches" {
+  expect settled("").accounts.map(account => account.batches.size) == [0, 0]
+}
+
+test "splitting a sale into rows changes no payment" {
+  expect settled("CD,2021-01-01,1\n".repeat(7)) == settled("CD,2021-01-01,7\n")
+}
+
+test "a sale that can't be priced is refused" {
+  expect settled("LP,2021-01-01,1") fails SaleProblem.unknown_edition("LP")
+  expect settled("CD,2019-12-31,1") fails SaleProblem.no_rates(date("2019-12-31"))
+  expect settled("CD,2021-01-01,-1") fails csv.RecordError { column: "copies", line: 2, .. }
+  expect settled("CD,2021-02-30,1") fails csv.RecordError { column: "date", line: 2, .. }
+  expect settled("CD,2021-01-01,1,000") fails csv.ParseError { line: 2, .. }
+  expect settled("CD,2021-01-01,{Int.max_value()}\n".repeat(2)) fails TooLarge {}
+}
+
+test "editions that each fit, but whose total doesn't, are refused" {
+  var entry = small_album()
+  entry.contract.controlled_percent = 100_000_000
+  album = Album.new(entry)
+  sales = ["CD", "Deluxe"].map(edition => Sale {
+    edition,
+    date: date("2021-01-01"),
+    copies: 200_000_000_000,
+  })
+
+  expect Ledger.settle(album, sales[..1]).accounts[0].batches.size == 1
+  expect Ledger.settle(album, sales[1..]).accounts[1].batches.size == 1
+  expect Ledger.settle(album, sales) fails TooLarge {}
+}
