@@ -80,7 +80,7 @@ spec fn is_full_price(price: Price, credit: Credit, rates: RateTable) -> Bool {
 }
 
 // What the cap took from the artist's own shares.
-pub fn Batch.cut(self) -> Amount { money.total(@payments.map(payment => payment.cut())) }
+pub fn Batch.cut(self) -> Amount { @payments.sum(payment => payment.cut()) }
 
 pub fn Payment.cut(self) -> Amount { @due - @paid }
 

@@ -1,0 +1,50 @@
+// These tests run the real main on a simulated machine that has the files in sample/.
+import server/scenarios { CommandResult, run_command, write_file }
+
+const album_json: Str = embed "../sample/album.json"
+const sales_csv: Str = embed "../sample/sales.csv"
+const expected_summary: Str = embed "../test/expected/summary.txt"
+
+with scenarios
+
+fn with_sample(scene: fn()) {
+  files = [("album.json", album_json), ("sales.csv", sales_csv)]
+  scenarios.run(main, autostart: false, files: files.map(x => (x.0, x.1.bytes)), scene)
+}
+
+fn refused(message: Str) -> CommandResult {
+  CommandResult { exit_code: 1, stderr: "songcap: {message}\n" }
+}
+
+test "the sample's summary" {
+  with_sample(() => {
+    expect run_command("summary album.json sales.csv") == CommandResult { stdout: expected_summary }
+  })
+}
+
+test "the summary names an edition that has no sales" {
+  with_sample(() => {
+    write_file("sales.csv", "edition,date,copies\nCD,2025-06-01,1\n")
+    printed = run_command("summary album.json sales.csv").stdout
+    expect printed.contains("\nCD: 1 copy under") and printed.contains("\nSingle: no sales\n")
+  })
+}
+
+test "a mistake is reported with its file, and no report is printed" {
+  with_sample(() => {
+    write_file("bad.json", album_json.replace(`"percent": 40`, `"percent": 41`))
+    expect run_command("summary bad.json sales.csv")
+      == refused(`bad.json: the shares of "Exact Fare" add up to 101%, not 100%`)
+
+    write_file("bad.csv", sales_csv.replace("8000", "-8000"))
+    expect run_command("summary album.json bad.csv")
+      == refused("bad.csv: copies: can't be negative, on line 4")
+
+    write_file("huge.csv", sales_csv.replace("8000", "9000000000000000"))
+    expect run_command("summary album.json huge.csv")
+      == refused("the amounts are too large to work out")
+
+    expect run_command("summary album.json lost.csv") == refused("lost.csv: no such file or folder")
+    expect run_command("summary album.json").exit_code == 2
+  })
+}

@@ -1,0 +1,30 @@
+// How the reports write numbers, headings and tables.
+import unicode { Align }
+import ../batch { Batch }
+import ../money { Usd }
+import ../rates { Percent, Price }
+
+pub fn dollars(amount: Usd) -> Text { amount.text().with_commas() }
+
+pub fn percent(value: Percent) -> Text { "{value.text().without_trailing_zeros()}%" }
+
+// Writes a price so that a reader can check an amount from it, as in "75% of 0.091".
+pub fn price(value: Price) -> Text {
+  rate = value.rate.text().without_trailing_zeros()
+  if value.percent == 100 { rate } else { "{percent(value.percent)} of {rate}" }
+}
+
+pub fn copies_sold(batch: Batch) -> Text {
+  noun = if batch.copies == 1 { "copy" } else { "copies" }
+  "{batch.copies.with_commas()} {noun} under the rate table from {batch.rates.from}"
+}
+
+// Lines up the rows. The first `word_columns` are aligned left, and the numbers after them right.
+pub fn columns(rows: [List<Text>], word_columns: Size) -> Text {
+  width = rows.map(row => row.size).max() else 0
+  alignments = List.filled_by(width, at => if at < word_columns { Align.left } else { Align.right })
+  unicode.format_table(rows, alignments)
+}
+
+// Joins blocks of whole lines, with a blank line between each and the next.
+pub fn paragraphs(blocks: [Text]) -> Text { blocks.join("\n") }

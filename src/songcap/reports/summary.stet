@@ -1,0 +1,57 @@
+// The clerk's view: how each batch was fitted under its cap, and who bears the cost.
+import ../batch { Batch }
+import ../ledger { Ledger }
+import ./layout { dollars }
+
+pub fn text(ledger: Ledger) -> Text {
+  var blocks: List<Text> = ["Songwriting royalties on {ledger.title}, by {ledger.artist}\n"]
+  for account in ledger.accounts {
+    if account.batches.is_empty() { blocks.push("{account.edition}: no sales\n") }
+    for batch in account.batches { blocks.push(batch_text(account.edition, batch)) }
+  }
+
+  blocks.push(totals_text(ledger))
+  layout.paragraphs(blocks)
+}
+
+fn batch_text(edition: Str, batch: Batch) -> Text {
+  var rows: List<List<Text>> = [["Track", "Writer", "Terms", "Share", "Rate", "Due", "Cut", "Paid"]]
+  for payment in batch.payments {
+    credit = payment.credit
+    rows.push([
+      credit.track,
+      credit.writer,
+      credit.standing.name,
+      layout.percent(credit.share),
+      layout.price(payment.price),
+      dollars(payment.due),
+      dollars(payment.cut()),
+      dollars(payment.paid),
+    ])
+  }
+
+  "{edition}: {layout.copies_sold(batch)}\n"
+    + "The cap is {dollars(batch.cap)}, at {layout.price(batch.cap_price)} a copy.\n"
+    + layout.columns(rows, 3)
+    + "The label bears {dollars(batch.label_cost)}, "
+    + "and the artist is charged {dollars(batch.artist_charge)}.\n"
+}
+
+fn totals_text(ledger: Ledger) -> Text {
+  var rows: List<List<Text>> = [
+    ["Edition", "Paid to writers", "Label's cost", "Charged to artist", "Cut from artist's songs"],
+  ]
+  for account in ledger.accounts { rows.push(totals_row(account.edition, account.batches)) }
+  rows.push(totals_row("Total", ledger.accounts.flat_map(account => account.batches)))
+  layout.columns(rows, 1)
+}
+
+fn totals_row(name: Str, batches: [Batch]) -> List<Text> {
+  [
+    name,
+    dollars(batches.sum(batch => batch.payments.sum(payment => payment.paid))),
+    dollars(batches.sum(batch => batch.label_cost)),
+    dollars(batches.sum(batch => batch.artist_charge)),
+    dollars(batches.sum(batch => batch.cut())),
+  ]
+}
