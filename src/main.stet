@@ -6,14 +6,23 @@ import system
 import ./songcap/album { Album }
 import ./songcap/ledger { Ledger }
 import ./songcap/money { TooLarge }
+import ./songcap/reports/publishers
 import ./songcap/reports/summary
+import ./songcap/statements
 
 // Fits an album's songwriting royalties under the cap in the artist's contract. ALBUM is a JSON
 // file, and SALES is a CSV with the columns edition, date and copies.
 type Command =
   | summary(album: cli.File, sales: cli.File)  // show how each edition fits under its cap
+  // print each edition's publisher statements
+  | statements(album: cli.File, sales: cli.File, Recipient)
+
+data Recipient {
+  publisher: Text?,  // print only this publisher's
+}
 
 Command is cli.Cli
+Recipient is cli.Cli { publisher as "--publisher NAME" }
 
 // Why there's no report, in words for the clerk.
 data Refused { message: Text }
@@ -36,9 +45,22 @@ fn settle(album_file: cli.File, sales_file: cli.File) -> Ledger {
   }
 }
 
+fn statements_text(settled: Ledger, recipient: Recipient) -> Text {
+  var chosen = settled.accounts.flat_map(account => statements.for_edition(account))
+  if recipient.publisher is some(name) {
+    chosen.retain(statement => statement.publisher == name)
+    if chosen.is_empty() {
+      fail Refused { message: "these sales have no statement for \"{name}\"" }
+    }
+  }
+
+  publishers.text(settled, chosen)
+}
+
 fn report(command: Command) -> Text {
   match command {
     :summary(album, sales) => summary.text(settle(album, sales))
+    :statements(album, sales, recipient) => statements_text(settle(album, sales), recipient)
   }
 }
 

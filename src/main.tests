@@ -4,6 +4,7 @@ import server/scenarios { CommandResult, run_command, write_file }
 const album_json: Str = embed "../sample/album.json"
 const sales_csv: Str = embed "../sample/sales.csv"
 const expected_summary: Str = embed "../test/expected/summary.txt"
+const expected_statements: Str = embed "../test/expected/statements.txt"
 
 with scenarios
 
@@ -27,6 +28,33 @@ test "the summary names an edition that has no sales" {
     write_file("sales.csv", "edition,date,copies\nCD,2025-06-01,1\n")
     printed = run_command("summary album.json sales.csv").stdout
     expect printed.contains("\nCD: 1 copy under") and printed.contains("\nSingle: no sales\n")
+  })
+}
+
+test "the sample's statements" {
+  with_sample(() => {
+    expect run_command("statements album.json sales.csv")
+      == CommandResult { stdout: expected_statements }
+  })
+}
+
+test "one publisher's statements have nobody else's" {
+  with_sample(() => {
+    harbor =
+      expected_statements.split_text("\n\n").filter(each => each.contains("for Harbor Music"))
+    expect harbor.size == 3
+    expect run_command("statements album.json sales.csv --publisher 'Harbor Music'")
+      == CommandResult { stdout: harbor.join("\n\n") }
+    expect run_command("statements album.json sales.csv --publisher Harbor")
+      == refused(`these sales have no statement for "Harbor"`)
+  })
+}
+
+test "with no sales, it says that there are no statements" {
+  with_sample(() => {
+    write_file("sales.csv", "edition,date,copies\n")
+    expect run_command("statements album.json sales.csv")
+      == CommandResult { stdout: "There are no sales, so there are no statements.\n" }
   })
 }
 

@@ -1,0 +1,35 @@
+// The statements as they're sent to publishers.
+import ../ledger { Ledger }
+import ../statements { Statement }
+import ./layout { dollars }
+
+pub fn text(ledger: Ledger, chosen: [Statement]) -> Text {
+  if chosen.is_empty() { return "There are no sales, so there are no statements.\n" }
+  layout.paragraphs(chosen.map(statement => statement_text(ledger, statement)))
+}
+
+fn statement_text(ledger: Ledger, statement: Statement) -> Text {
+  var rows: List<List<Text>> = [
+    ["Track", "Writer", "Table from", "Length", "Share", "Copies", "Rate", "Due", "Cut", "Paid"],
+  ]
+  for line in statement.lines {
+    payment = line.payment
+    rows.push([
+      payment.credit.track,
+      payment.credit.writer,
+      "{line.rates.from}",
+      "{payment.credit.length}",
+      layout.percent(payment.credit.share),
+      line.copies.with_commas(),
+      layout.price(payment.price),
+      dollars(payment.due),
+      dollars(payment.cut()),
+      dollars(payment.paid),
+    ])
+  }
+
+  "Statement for {statement.publisher}\n"
+    + "{ledger.title} ({statement.edition}), by {ledger.artist}\n"
+    + layout.columns(rows, 3)
+    + "Total payable: ${dollars(statement.total())}\n"
+}

@@ -1,0 +1,55 @@
+// Sorts an edition's payments by the publisher that receives them.
+import ./batch { Payment }
+import ./entries { Name }
+import ./ledger { Account }
+import ./money { Amount }
+import ./rates { Count, RateTable }
+
+// A payment, with the sales that it's for.
+pub data Line { rates: RateTable, copies: Count, payment: Payment }
+
+// What one publisher is owed for one edition.
+pub data Statement { publisher: Name, edition: Name, lines: List<Line> }
+
+pub fn Statement.total(self) -> Amount { @lines.sum(line => line.payment.paid) }
+
+// Returns a statement for each publisher with a share in an edition that has sales, in the order
+// that they first appear on it. A publisher whose shares were cut to nothing still gets one.
+pub fn for_edition(account: Account) -> List<Statement> {
+  // Each line goes to its own publisher, and no cent is lost or stated twice.
+  claim every statement in result {
+    every line in statement.lines { line.payment.credit.publisher == statement.publisher }
+  }
+
+  claim result.sum(statement => statement.lines.sum(line => line.payment.paid.units))
+    == account.batches.sum(batch => batch.label_cost.units + batch.artist_charge.units)
+
+  all_lines = lines_of(account)
+  by_publisher = all_lines.group_by(line => line.payment.credit.publisher)
+  proof sum_by_groups(
+    all_lines,
+    line => line.payment.credit.publisher,
+    by_publisher,
+    line => line.payment.paid.units,
+  )
+  by_publisher.map((publisher, lines) => Statement { publisher, edition: account.edition, lines })
+}
+
+fn lines_of(account: Account) -> List<Line> {
+  claim result.sum(line => line.payment.paid.units)
+    == account.batches.sum(batch => batch.label_cost.units + batch.artist_charge.units)
+
+  var lines = List<Line>()
+  for at, batch in account.batches {
+    invariant lines.sum(line => line.payment.paid.units)
+      == account.batches[..at].sum(done => done.label_cost.units + done.artist_charge.units)
+
+    lines.append(batch.payments.map(payment => Line {
+      rates: batch.rates,
+      copies: batch.copies,
+      payment,
+    }))
+  }
+
+  lines
+}

@@ -1,0 +1,22 @@
+import ./album { Album }
+import ./ledger { Ledger }
+import ./samples { small_album }
+
+fn statements_of_cd(rows: Str) -> List<Statement> {
+  sales = ledger.sales_from_csv("edition,date,copies\n{rows}")
+  for_edition(Ledger.settle(Album.new(small_album()), sales).accounts[0])
+}
+
+test "a publisher's statement gathers all of its writers, under every rate table" {
+  [own, outside] = statements_of_cd("CD,2021-01-01,1000\nCD,2025-01-01,100\nDeluxe,2021-01-01,9")
+    else panic("there are two publishers")
+
+  expect own.publisher == "Ann Songs" and own.total() == 90
+  expect outside.publisher == "Big Music" and outside.total() == 180
+  expect outside.lines.map(line => "{line.payment.credit.writer} {line.copies} {line.payment.paid}")
+    == ["Bo 1000 50.00", "Cy 1000 100.00", "Bo 100 10.00", "Cy 100 20.00"]
+}
+
+test "an edition with no sales has no statements" {
+  expect statements_of_cd("Deluxe,2021-01-01,9").is_empty()
+}
