@@ -6,6 +6,7 @@ import system
 import ./songcap/album { Album }
 import ./songcap/ledger { Ledger }
 import ./songcap/money { TooLarge }
+import ./songcap/reports/cover_costs
 import ./songcap/reports/publishers
 import ./songcap/reports/summary
 import ./songcap/statements
@@ -13,9 +14,12 @@ import ./songcap/statements
 // Fits an album's songwriting royalties under the cap in the artist's contract. ALBUM is a JSON
 // file, and SALES is a CSV with the columns edition, date and copies.
 type Command =
-  | summary(album: cli.File, sales: cli.File)  // show how each edition fits under its cap
+  // show how each edition fits under its cap
+  | summary(album: cli.File, sales: cli.File)
   // print each edition's publisher statements
   | statements(album: cli.File, sales: cli.File, Recipient)
+  // show what each cover song cost the artist
+  | covers(album: cli.File, sales: cli.File)
 
 data Recipient {
   publisher: Text?,  // print only this publisher's
@@ -61,6 +65,7 @@ fn report(command: Command) -> Text {
   match command {
     :summary(album, sales) => summary.text(settle(album, sales))
     :statements(album, sales, recipient) => statements_text(settle(album, sales), recipient)
+    :covers(album, sales) => cover_costs.text(settle(album, sales))
   }
 }
 

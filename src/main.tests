@@ -5,6 +5,7 @@ const album_json: Str = embed "../sample/album.json"
 const sales_csv: Str = embed "../sample/sales.csv"
 const expected_summary: Str = embed "../test/expected/summary.txt"
 const expected_statements: Str = embed "../test/expected/statements.txt"
+const expected_covers: Str = embed "../test/expected/covers.txt"
 
 with scenarios
 
@@ -55,6 +56,22 @@ test "with no sales, it says that there are no statements" {
     write_file("sales.csv", "edition,date,copies\n")
     expect run_command("statements album.json sales.csv")
       == CommandResult { stdout: "There are no sales, so there are no statements.\n" }
+  })
+}
+
+test "the sample's covers" {
+  with_sample(() => {
+    expect run_command("covers album.json sales.csv") == CommandResult { stdout: expected_covers }
+  })
+}
+
+test "an edition with no covers, or no sales, says so" {
+  with_sample(() => {
+    write_file("album.json", album_json.replace(`Stop", "Paper Moonlight"]`, `Stop"]`))
+    write_file("sales.csv", "edition,date,copies\nSingle,2025-06-01,100\n")
+    printed = run_command("covers album.json sales.csv").stdout
+    expect printed.contains("\nSingle: the cap cost the artist 0.00, and there are no covers\n")
+    expect printed.contains("\nCD: no sales\n")
   })
 }
 

@@ -82,6 +82,14 @@ spec fn is_full_price(price: Price, credit: Credit, rates: RateTable) -> Bool {
 // What the cap took from the artist's own shares.
 pub fn Batch.cut(self) -> Amount { @payments.sum(payment => payment.cut()) }
 
+// All that the cap cost the artist, as a writer and as a performer.
+pub fn Batch.artist_loss(self) -> Amount {
+  // The artist loses just what goes over the cap.
+  claim result.units == max(@payments.sum(payment => payment.due.units) - @cap.units, 0)
+
+  @cut() + @artist_charge
+}
+
 pub fn Payment.cut(self) -> Amount { @due - @paid }
 
 fn price_of(album: Album, credit: Credit, rates: RateTable) -> Price {

@@ -1,0 +1,51 @@
+import ./album { Album }
+import ./entries { AlbumEntry }
+import ./samples { small_album }
+
+// Settles 1,000 copies of the sample's Deluxe under its first table. Ann is due 112.50 and Bo 50
+// for their duet, "Cover" takes 100 and "Epic" 160, and each song of the cap is worth 75.
+fn deluxe(take entry: AlbumEntry, cap_songs: Int) -> Batch {
+  entry.editions[1].cap_songs = cap_songs
+  album = Album.new(entry)
+  Batch.settle(album, album.editions[1], album.rate_tables[0], 1000)
+}
+
+fn figures(cap_songs: Int) -> List<Text> {
+  costs([deluxe(small_album(), cap_songs)])
+    .map(cover => "{cover.track} {cover.paid} {cover.cost} {cover.saved_if_dropped}")
+}
+
+test "covers that fit under the cap cost nothing" {
+  expect figures(6) == ["Cover 100.00 0.00 0.00", "Epic 160.00 0.00 0.00"]
+}
+
+test "covers share the artist's loss by what they were paid" {
+  expect figures(4) == ["Cover 100.00 47.12 100.00", "Epic 160.00 75.38 122.50"]
+}
+
+test "covers aren't blamed for what the artist would have lost without them" {
+  expect figures(1) == ["Cover 100.00 100.00 100.00", "Epic 160.00 160.00 160.00"]
+}
+
+test "a cover's figures add up over batches" {
+  expect costs([deluxe(small_album(), 4), deluxe(small_album(), 1)])[1]
+    == CoverCost { track: "Epic", paid: 320, cost: 235.38, saved_if_dropped: 282.50 }
+}
+
+test "the figures are what settling again without the covers saves" {
+  cap_songs = each(0..=6)
+  with_covers = deluxe(small_album(), cap_songs)
+  found = costs([with_covers])
+
+  for cover in found {
+    var without = small_album()
+    without.editions[1].tracks.retain(title => title != cover.track)
+    expect cover.saved_if_dropped
+      == with_covers.artist_loss() - deluxe(without, cap_songs).artist_loss()
+  }
+
+  var originals = small_album()
+  originals.editions[1].tracks = ["Own", "Duet"]
+  expect found.sum(cover => cover.cost)
+    == with_covers.artist_loss() - deluxe(originals, cap_songs).artist_loss()
+}
