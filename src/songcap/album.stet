@@ -3,6 +3,7 @@ import json
 import time
 import ./cap { Standing }
 import ./entries { AlbumEntry, Contract, EditionEntry, Name, SharePercent, Track, Writer }
+import ./exceptions { Deal }
 import ./rates { Count, Length, Percentage, RateTable }
 
 pub type Album {
@@ -26,6 +27,7 @@ pub data Credit {
   publisher: Name,
   share: SharePercent,
   standing: Standing,
+  deal: Deal? = none,
 }
 
 pub type AlbumProblem =
@@ -60,6 +62,7 @@ pub fn Album.new(entry: AlbumEntry) -> Album {
   var writers = Map<Text, Writer>(), credits_by_track = Map<Text, List<Credit>>()
   for writer in entry.writers { writers[writer.name] = writer }
   for track in entry.tracks { credits_by_track[track.title] = credits_of(track, writers) }
+  editions = entry.editions.map(edition => edition_of(edition, entry.contract, credits_by_track))
 
   Album {
     title: entry.title,
@@ -67,7 +70,7 @@ pub fn Album.new(entry: AlbumEntry) -> Album {
     contract: entry.contract,
     rate_tables: entry.rate_tables,
     frozen_rates: frozen_rates_of(entry),
-    editions: entry.editions.map(edition => edition_of(edition, entry.contract, credits_by_track)),
+    editions: exceptions.apply(entry.exceptions, editions),
   }
 }
 

@@ -4,7 +4,7 @@ import ./samples { date, small_album }
 fn refusal(change: fn(edit AlbumEntry)) -> Text {
   var entry = small_album()
   change(edit entry)
-  _ = Album.new(entry) catch problem { return problem.text() }
+  _ = Album.new(entry) catch AlbumProblem(problem) { return problem.text() }
   "accepted"
 }
 
@@ -72,4 +72,10 @@ test "an album file's bad values are refused by their path" {
   expect bad_path(`"P"`, each(`""`, `"P "`, `"P\nQ"`)) == "writers[0].publisher"
   expect bad_path(`, "controlled": true`, "") == "writers[0].controlled"
   expect bad_path(`"cap_songs": 10`, `"cap_songs": 10, "rate_day": 1`) == "contract.rate_day"
+}
+
+test "an exception has to say whom it's for, and give one rate" {
+  exception =
+    each(`{"percent": 75}`, `{"track": "A"}`, `{"track": "A", "percent": 75, "rate": 0.1}`)
+  expect bad_path(`"editions"`, `"exceptions": [` + exception + `], "editions"`) == "exceptions[0]"
 }

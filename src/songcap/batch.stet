@@ -37,7 +37,7 @@ pub fn Batch.settle(album: Album, edition: Edition, rates: RateTable, copies: Co
     }
   }
 
-  // Nothing in the contract has a say in what an outside writer is paid.
+  // Nothing in the artist's contract has a say in what an outside writer is paid.
   claim if succeeds {
     every payment in result.payments {
       if payment.credit.standing == :outside {
@@ -76,7 +76,12 @@ pub fn Batch.settle(album: Album, edition: Edition, rates: RateTable, copies: Co
 
 spec fn is_full_price(price: Price, credit: Credit, rates: RateTable) -> Bool {
   by_length = rates.per_minute.units * ((credit.length.seconds + 59) / 60)
-  price.percent == 100 and price.rate.units == max(rates.per_song.units, by_length)
+  statutory = max(rates.per_song.units, by_length)
+  match credit.deal {
+    none => price.percent == 100 and price.rate.units == statutory
+    some(:percent_of_statutory(agreed)) => price.percent == agreed and price.rate.units == statutory
+    some(:fixed(agreed)) => price.percent == 100 and price.rate == agreed
+  }
 }
 
 // What the cap took from the artist's own shares.
@@ -93,6 +98,14 @@ pub fn Batch.artist_loss(self) -> Amount {
 pub fn Payment.cut(self) -> Amount { @due - @paid }
 
 fn price_of(album: Album, credit: Credit, rates: RateTable) -> Price {
+  match credit.deal {
+    none => usual_price(album, credit, rates)
+    some(:percent_of_statutory(percent)) => Price { rate: rates.full_rate(credit.length), percent }
+    some(:fixed(rate)) => Price { rate, percent: 100 }
+  }
+}
+
+fn usual_price(album: Album, credit: Credit, rates: RateTable) -> Price {
   match credit.standing {
     :outside => Price { rate: rates.full_rate(credit.length), percent: 100 }
     :controlled => {

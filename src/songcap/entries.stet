@@ -3,7 +3,7 @@
 import json { Json }
 import time
 import unicode
-import ./rates { Count, Length, Percent, Percentage, RateTable }
+import ./rates { Count, Length, Percent, Percentage, Rate, RateTable }
 
 // Names are printed on statements, and matched exactly.
 pub type Name = Text
@@ -19,6 +19,7 @@ pub data AlbumEntry {
   writers: List<Writer>,
   tracks: List<Track>,
   editions: List<EditionEntry>,
+  exceptions: List<Exception> = [],
 }
 
 pub AlbumEntry is Json
@@ -46,6 +47,22 @@ pub data Share { writer: Name, percent: SharePercent }
 
 // `tracks` are titles. `cap_songs` replaces the contract's, as for a deluxe edition or a single.
 pub data EditionEntry { name: Name, tracks: List<Name>, cap_songs: Count? = none }
+
+// Negotiated terms for every share that matches all of `track`, `writer` and `editions` that are
+// given.
+pub data Exception {
+  track: Name? = none,
+  writer: Name? = none,
+  editions: List<Name> = [],
+  // A percent of the full statutory rate on the day of the sale.
+  percent: Percent? = none,
+  // A fixed rate for each copy.
+  rate: Rate? = none,
+}
+  where track is not none or writer is not none or editions.size > 0,
+    "needs a track, a writer or editions",
+    percent is none or rate is none, "can't have both a percent and a rate",
+    percent is not none or rate is not none, "needs a percent or a rate"
 
 fn is_name(text: Str) -> Bool {
   not text.is_empty()

@@ -1,0 +1,54 @@
+import ./album { Album }
+import ./batch { Batch }
+import ./money { Amount }
+import ./samples { date, small_album }
+
+// Settles 1,000 copies of an edition of the sample, with its contract frozen at the first table,
+// where the statutory rate is $0.10, and its sales under the second, where that's $0.20.
+fn settled(exceptions: [Exception], edition: Size = 0) -> Batch {
+  var entry = small_album()
+  entry.contract.rate_date = date("2020-01-01")
+  entry.exceptions = copy exceptions
+  album = Album.new(entry)
+  Batch.settle(album, album.editions[edition], album.rate_tables[1], 1000)
+}
+
+// These are Ann's on "Own", Ann's and Bo's on "Duet", Cy's on "Cover" and, on the Deluxe, Bo's on
+// "Epic".
+fn Batch.dues(self) -> List<Amount> { @payments.map(payment => payment.due) }
+
+fn refusal(exceptions: [Exception]) -> Text {
+  _ = settled(exceptions) catch ExceptionProblem(problem) { return problem.text() }
+  "accepted"
+}
+
+test "an outside writer's agreed rate is paid in full, and leaves the artist more room" {
+  expect settled([]).dues() == [75, 37.50, 100, 200]
+  batch = settled([Exception { track: "Cover", percent: 40 }])
+  expect batch.payments.map(payment => payment.paid) == [30, 15, 100, 80]
+}
+
+test "a percent is of the sale's full statutory rate, and the cap still applies to the artist" {
+  batch = settled([Exception { track: "Own", percent: 100 }])
+  expect batch.payments[0].due == 280 and batch.payments[0].paid == 0
+}
+
+test "a fixed rate is for the whole song, and may be for one writer on one edition" {
+  exceptions = [Exception { writer: "Bo", editions: ["Deluxe"], rate: 0.05 }]
+  expect settled(exceptions, edition: 0).dues() == [75, 37.50, 100, 200]
+  expect settled(exceptions, edition: 1).dues() == [75, 37.50, 25, 200, 50]
+}
+
+test "an exception that matches nothing is refused" {
+  expect refusal([Exception { track: "Cover", writer: "Bo", percent: 75 }])
+    == "exception 1 matches no writer's share on any edition"
+  expect refusal([Exception { track: "Epic", editions: ["Deluxe", "CD"], percent: 75 }])
+    == `exception 1 matches no writer's share on an edition named "CD"`
+  expect refusal([Exception { editions: ["CD", "LP"], percent: 75 }])
+    == `exception 1 matches no writer's share on an edition named "LP"`
+}
+
+test "a share can't have two rates" {
+  expect refusal([Exception { writer: "Bo", percent: 75 }, Exception { track: "Duet", rate: 0.05 }])
+    == `exception 2 gives "Bo" a second rate on "Duet"`
+}
