@@ -32,5 +32,9 @@
       "Last Stop", "Sodium Light", "Exact Fare", "Paper Moonlight", "The Long River", "Winter Waltz"
     ]},
     {"name": "Single", "cap_songs": 2, "tracks": ["Last Stop", "Paper Moonlight"]}
+  ],
+  "exceptions": [
+    {"track": "The Long River", "editions": ["CD"], "percent": 75},
+    {"track": "Paper Moonlight", "editions": ["Single"], "above_cap": true}
   ]
 }

@@ -67,7 +67,7 @@ test "the sample's covers" {
 
 test "an edition with no covers, or no sales, says so" {
   with_sample(() => {
-    write_file("album.json", album_json.replace(`Stop", "Paper Moonlight"]`, `Stop"]`))
+    write_file("album.json", album_json.replace(`"controlled": false`, `"controlled": true`))
     write_file("sales.csv", "edition,date,copies\nSingle,2025-06-01,100\n")
     printed = run_command("covers album.json sales.csv").stdout
     expect printed.contains("\nSingle: the cap cost the artist 0.00, and there are no covers\n")

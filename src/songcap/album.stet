@@ -28,6 +28,7 @@ pub data Credit {
   share: SharePercent,
   standing: Standing,
   deal: Deal? = none,
+  above_cap: Bool = false,
 }
 
 pub type AlbumProblem =

@@ -13,6 +13,9 @@ pub type Batch {
   pub readonly rates: RateTable,
   pub readonly copies: Count,
   pub readonly cap_price: Price,
+  // What `cap_price` comes to for these copies.
+  pub readonly contract_cap: Amount,
+  // The contract's cap, raised by the shares that the label agreed to pay above it.
   pub readonly cap: Amount,
   pub readonly payments: List<Payment>,
   pub readonly label_cost: Amount,
@@ -22,14 +25,27 @@ pub type Batch {
   claim every payment in @payments {
     payment.credit.standing == :controlled or payment.paid == payment.due
   }
+  claim every payment in @payments {
+    if payment.credit.above_cap { payment.paid == payment.due }
+  }
+  claim @cap.units == @contract_cap.units + @payments.sum(payment => payment.due_above_cap().units)
   claim @payments.sum(payment => payment.paid.units) == @label_cost.units + @artist_charge.units
   claim @label_cost.units == min(@cap.units, @payments.sum(payment => payment.due.units))
+  // The artist is only charged once their own shares have nothing left to give.
+  claim every payment in @payments {
+    if @artist_charge > 0
+        and payment.credit.standing == :controlled
+        and not payment.credit.above_cap {
+      payment.paid == 0
+    }
+  }
 
 pub fn Batch.settle(album: Album, edition: Edition, rates: RateTable, copies: Count) -> Batch {
   claim if succeeds {
     result.copies == copies and result.payments.size == edition.credits.size
   }
 
+  claim if succeeds { result.cap_price.comes_to(result.contract_cap, copies, 100) }
   claim if succeeds {
     every i, payment in result.payments {
       payment.credit == edition.credits[i]
@@ -48,7 +64,7 @@ pub fn Batch.settle(album: Album, edition: Edition, rates: RateTable, copies: Co
   }
 
   cap_price = cap_price_of(album, edition, rates)
-  limit = cap_price.amount(copies, 100)
+  contract_cap = cap_price.amount(copies, 100)
 
   var payments = List<Payment>()
   for credit in edition.credits {
@@ -56,17 +72,18 @@ pub fn Batch.settle(album: Album, edition: Edition, rates: RateTable, copies: Co
     payments.push(Payment { credit, price, due: price.amount(copies, credit.share), paid: 0 })
   }
 
-  fit = cap.fit(limit, payments.map(each => Demand {
-    standing: each.credit.standing,
-    due: each.due,
-  }))
-
+  limit = money.total([contract_cap, money.total(payments.map(payment => payment.due_above_cap()))])
+  fit = cap.fit(limit, payments.map(payment => payment.demand()))
   for i in 0..payments.size { payments[i].paid = fit.paid[i] }
+
+  // This step isn't needed, but the proof that the books balance is much quicker with it.
+  prove payments.map(payment => payment.paid) == fit.paid
 
   Batch {
     rates,
     copies,
     cap_price,
+    contract_cap,
     cap: limit,
     payments,
     label_cost: fit.label_cost,
@@ -95,9 +112,20 @@ pub fn Batch.artist_loss(self) -> Amount {
   @cut() + @artist_charge
 }
 
+pub fn Payment.due_above_cap(self) -> Amount {
+  if @credit.above_cap { @due } else { 0 }
+}
+
+// A share above the cap is paid first, as an outside one is, from the room that was added for it.
+fn Payment.demand(self) -> Demand {
+  Demand { standing: if @credit.above_cap { :outside } else { @credit.standing }, due: @due }
+}
+
 pub fn Payment.cut(self) -> Amount { @due - @paid }
 
 fn price_of(album: Album, credit: Credit, rates: RateTable) -> Price {
+  claim if succeeds and credit.standing == :outside { is_full_price(result, credit, rates) }
+
   match credit.deal {
     none => usual_price(album, credit, rates)
     some(:percent_of_statutory(percent)) => Price { rate: rates.full_rate(credit.length), percent }

@@ -31,13 +31,15 @@ fn costs_in(batch: Batch) -> List<CoverCost> {
     .values()
     .filter(payments => payments.all(payment => payment.credit.standing == :outside))
   paid: List<Amount> = covers.map(payments => payments.sum(payment => payment.paid))
+  taken: List<Amount> =
+    covers.map(payments => payments.sum(payment => payment.paid - payment.due_above_cap()))
 
   loss = batch.artist_loss()
-  parts = money.ration(loss, paid) catch _ { panic("a batch's outside payments fit in an Amount") }
+  parts = money.ration(loss, taken) catch _ { panic("a batch's outside payments fit in an Amount") }
   List.filled_by(covers.size, i => CoverCost {
     track: covers[i][0].credit.track,
     paid: paid[i],
     cost: parts[i],
-    saved_if_dropped: min(loss, paid[i]),
+    saved_if_dropped: min(loss, taken[i]),
   })
 }

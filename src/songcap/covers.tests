@@ -1,5 +1,5 @@
 import ./album { Album }
-import ./entries { AlbumEntry }
+import ./entries { AlbumEntry, Exception }
 import ./samples { small_album }
 
 // Settles 1,000 copies of the sample's Deluxe under its first table. Ann is due 112.50 and Bo 50
@@ -25,6 +25,15 @@ test "covers share the artist's loss by what they were paid" {
 
 test "covers aren't blamed for what the artist would have lost without them" {
   expect figures(1) == ["Cover 100.00 100.00 100.00", "Epic 160.00 160.00 160.00"]
+}
+
+test "a cover that the label pays above the cap costs the artist nothing" {
+  var entry = small_album()
+  entry.exceptions = [Exception { track: "Epic", above_cap: true }]
+  expect costs([deluxe(entry, 3)]) == [
+    CoverCost { track: "Cover", paid: 100, cost: 37.50, saved_if_dropped: 37.50 },
+    CoverCost { track: "Epic", paid: 160, cost: 0, saved_if_dropped: 0 },
+  ]
 }
 
 test "a cover's figures add up over batches" {

@@ -58,11 +58,13 @@ pub data Exception {
   percent: Percent? = none,
   // A fixed rate for each copy.
   rate: Rate? = none,
+  // The label pays these shares in full, by raising the cap by what they're due.
+  above_cap: Bool = false,
 }
   where track is not none or writer is not none or editions.size > 0,
     "needs a track, a writer or editions",
     percent is none or rate is none, "can't have both a percent and a rate",
-    percent is not none or rate is not none, "needs a percent or a rate"
+    percent is not none or rate is not none or above_cap, "needs a percent, a rate or above_cap"
 
 fn is_name(text: Str) -> Bool {
   not text.is_empty()

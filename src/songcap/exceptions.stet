@@ -51,6 +51,7 @@ fn names(exception: Exception, credit: Credit) -> Bool {
 }
 
 fn grant(exception: Exception, number: Int, edit credit: Credit) {
+  if exception.above_cap { credit.above_cap = true }
   if deal_of(exception) is some(deal) {
     if credit.deal is not none {
       fail ExceptionProblem { number, reason: :second_rate(credit.track, credit.writer) }

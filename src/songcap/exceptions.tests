@@ -39,6 +39,24 @@ test "a fixed rate is for the whole song, and may be for one writer on one editi
   expect settled(exceptions, edition: 1).dues() == [75, 37.50, 25, 200, 50]
 }
 
+test "a cover above the cap is paid by the label, and takes none of the artist's room" {
+  batch = settled([Exception { track: "Cover", above_cap: true }])
+  expect batch.payments.map(payment => payment.paid) == [75, 37.50, 100, 200]
+  expect batch.contract_cap == 225 and batch.cap == 425 and batch.label_cost == 412.50
+}
+
+test "the artist's share above the cap is paid in full, even while they're charged" {
+  batch = settled([Exception { track: "Own", above_cap: true }])
+  expect batch.payments.map(payment => payment.paid) == [75, 0, 100, 200]
+  expect batch.label_cost == 300 and batch.artist_charge == 75
+}
+
+test "a whole edition can be freed from the contract's rate and cap" {
+  batch = settled([Exception { editions: ["CD"], percent: 100, above_cap: true }])
+  expect batch.payments.map(payment => payment.paid) == [280, 100, 100, 200]
+  expect batch.label_cost == 680 and batch.artist_loss() == 0
+}
+
 test "an exception that matches nothing is refused" {
   expect refusal([Exception { track: "Cover", writer: "Bo", percent: 75 }])
     == "exception 1 matches no writer's share on any edition"

@@ -1,13 +1,13 @@
 Statement for Quill Songs
 Night Bus (CD), by Mara Quill
 Track         Writer      Table from  Length  Share  Copies          Rate       Due       Cut      Paid
-Last Stop     Mara Quill  2025-01-01    3:41   100%  40,000  75% of 0.127  3,810.00  2,233.84  1,576.16
-Sodium Light  Mara Quill  2025-01-01    6:10   100%  40,000  75% of 0.127  3,810.00  2,233.85  1,576.15
-Exact Fare    Mara Quill  2025-01-01    4:02    60%  40,000  75% of 0.127  2,286.00  1,340.31    945.69
-Last Stop     Mara Quill  2026-01-01    3:41   100%   8,000  75% of 0.127    762.00    481.23    280.77
-Sodium Light  Mara Quill  2026-01-01    6:10   100%   8,000  75% of 0.127    762.00    481.23    280.77
-Exact Fare    Mara Quill  2026-01-01    4:02    60%   8,000  75% of 0.127    457.20    288.74    168.46
-Total payable: $4,828.00
+Last Stop     Mara Quill  2025-01-01    3:41   100%  40,000  75% of 0.127  3,810.00  1,480.00  2,330.00
+Sodium Light  Mara Quill  2025-01-01    6:10   100%  40,000  75% of 0.127  3,810.00  1,480.00  2,330.00
+Exact Fare    Mara Quill  2025-01-01    4:02    60%  40,000  75% of 0.127  2,286.00    888.00  1,398.00
+Last Stop     Mara Quill  2026-01-01    3:41   100%   8,000  75% of 0.127    762.00    326.15    435.85
+Sodium Light  Mara Quill  2026-01-01    6:10   100%   8,000  75% of 0.127    762.00    326.16    435.84
+Exact Fare    Mara Quill  2026-01-01    4:02    60%   8,000  75% of 0.127    457.20    195.69    261.51
+Total payable: $7,191.20
 
 Statement for Harbor Music
 Night Bus (CD), by Mara Quill
@@ -20,10 +20,10 @@ Total payable: $8,579.20
 
 Statement for Old Oak Publishing
 Night Bus (CD), by Mara Quill
-Track           Writer      Table from  Length  Share  Copies    Rate       Due   Cut      Paid
-The Long River  Léon Abara  2025-01-01    7:25   100%  40,000   0.196  7,840.00  0.00  7,840.00
-The Long River  Léon Abara  2026-01-01    7:25   100%   8,000  0.2016  1,612.80  0.00  1,612.80
-Total payable: $9,452.80
+Track           Writer      Table from  Length  Share  Copies           Rate       Due   Cut      Paid
+The Long River  Léon Abara  2025-01-01    7:25   100%  40,000   75% of 0.196  5,880.00  0.00  5,880.00
+The Long River  Léon Abara  2026-01-01    7:25   100%   8,000  75% of 0.2016  1,209.60  0.00  1,209.60
+Total payable: $7,089.60
 
 Statement for Quill Songs
 Night Bus (Deluxe LP), by Mara Quill
@@ -50,9 +50,9 @@ Total payable: $2,772.00
 
 Statement for Quill Songs
 Night Bus (Single), by Mara Quill
-Track      Writer      Table from  Length  Share  Copies          Rate     Due    Cut    Paid
-Last Stop  Mara Quill  2025-01-01    3:41   100%   2,500  75% of 0.127  238.13  79.38  158.75
-Total payable: $158.75
+Track      Writer      Table from  Length  Share  Copies          Rate     Due   Cut    Paid
+Last Stop  Mara Quill  2025-01-01    3:41   100%   2,500  75% of 0.127  238.13  0.00  238.13
+Total payable: $238.13
 
 Statement for Harbor Music
 Night Bus (Single), by Mara Quill

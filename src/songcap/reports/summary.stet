@@ -1,4 +1,5 @@
 // The clerk's view: how each batch was fitted under its cap, and who bears the cost.
+import ../album { Credit }
 import ../batch { Batch }
 import ../ledger { Ledger }
 import ./layout { dollars }
@@ -21,7 +22,7 @@ fn batch_text(edition: Str, batch: Batch) -> Text {
     rows.push([
       credit.track,
       credit.writer,
-      credit.standing.name,
+      terms(credit),
       layout.percent(credit.share),
       layout.price(payment.price),
       dollars(payment.due),
@@ -31,10 +32,23 @@ fn batch_text(edition: Str, batch: Batch) -> Text {
   }
 
   "{edition}: {layout.copies_sold(batch)}\n"
-    + "The cap is {dollars(batch.cap)}, at {layout.price(batch.cap_price)} a copy.\n"
+    + cap_text(batch)
     + layout.columns(rows, 3)
     + "The label bears {dollars(batch.label_cost)}, "
     + "and the artist is charged {dollars(batch.artist_charge)}.\n"
+}
+
+fn cap_text(batch: Batch) -> Text {
+  basis = "The cap is {dollars(batch.contract_cap)}, at {layout.price(batch.cap_price)} a copy"
+  if batch.cap == batch.contract_cap { return "{basis}.\n" }
+  "{basis}, raised to {dollars(batch.cap)} for the shares above it.\n"
+}
+
+fn terms(credit: Credit) -> Text {
+  var words: Text = credit.standing.name
+  if credit.deal is not none { words.add(", agreed rate") }
+  if credit.above_cap { words.add(", above cap") }
+  words
 }
 
 fn totals_text(ledger: Ledger) -> Text {
