@@ -10,7 +10,13 @@ pub fn percent(value: Percent) -> Text { "{value.text().without_trailing_zeros()
 
 // Writes a price so that a reader can check an amount from it, as in "75% of 0.091".
 pub fn price(value: Price) -> Text {
-  rate = value.rate.text().without_trailing_zeros()
+  var rate = value.rate.text()
+
+  // Of its six places, the cents always stay, so that ten cents reads as 0.10.
+  for _ in 0..4 {
+    if rate.ends_with("0") { _ = rate.pop() }
+  }
+
   if value.percent == 100 { rate } else { "{percent(value.percent)} of {rate}" }
 }
 
