@@ -11,7 +11,7 @@ SPEC.md leaves these open. Each has the answer that the program gives today.
 3. **What if the charge is more than the artist's recording royalties?** Those aren't entered, so the
    whole charge is reported, and carrying it forward is left to the artist's account.
 4. **Who bears rounding?** Each share and the cap are rounded to the cent before they're compared. So
-   on an album that sits exactly at its cap, the artist can lose a few cents, and never the others.
+   on an album that sits exactly at its cap, the artist can lose a few cents to rounding.
 
 ## Rules that must always hold
 1. An outside writer is paid their full rate, whatever the cap is.
@@ -22,3 +22,24 @@ SPEC.md leaves these open. Each has the answer that the program gives today.
    their own shares, in proportion, and only then from their recording royalties.
 6. Every copy sold is paid for once, and each payment is on just one publisher's statement.
 7. Entries that are incomplete or ambiguous are refused, and never guessed at.
+
+## Other rules that a user would notice
+- Each edition has its own cap, and so do its sales under each rate table. Room left in one never
+  makes up for another's excess.
+- An edition's rows under one rate table are added up before they're priced. Two equal rows are two
+  sales. Half a cent is rounded up.
+- When the artist's shares are squeezed, odd cents go to those that rounding cost most, and then to
+  the earliest on the edition.
+- A cover is a track with no controlled share. A co-writer's share takes room too, but isn't a cover.
+- The artist's loss is measured from their contract rate, and not from the statutory rate.
+- A negotiated rate for the artist's share can still be squeezed, unless it's also `above_cap`.
+- An exception is refused if it matches no share, or none on an edition that it names, or if it gives
+  a share a second rate.
+- Names match exactly, including case. A writer has one publisher on an album, and a track appears at
+  most once on an edition.
+- Shares add up to exactly 100, so thirds are 33.3333, 33.3333 and 33.3334.
+- A song in the public domain is entered with a stand-in writer and an exception with a `rate` of 0.
+- A sale that's dated before every rate table is refused, and so is an unknown field in the album.
+  Other columns in the sales are ignored.
+- A publisher whose shares were cut to nothing still gets a statement. An edition with no sales has
+  none, and `--publisher` with a name that has no statement is refused.
