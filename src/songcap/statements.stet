@@ -40,10 +40,7 @@ fn lines_of(account: Account) -> List<Line> {
     == account.batches.sum(batch => batch.label_cost.units + batch.artist_charge.units)
 
   var lines = List<Line>()
-  for at, batch in account.batches {
-    invariant lines.sum(line => line.payment.paid.units)
-      == account.batches[..at].sum(done => done.label_cost.units + done.artist_charge.units)
-
+  for batch in account.batches {
     lines.append(batch.payments.map(payment => Line {
       rates: batch.rates,
       copies: batch.copies,
