@@ -72,6 +72,7 @@ test "an album file's bad values are refused by their path" {
   expect bad_path(`"P"`, each(`""`, `"P "`, `"P\nQ"`)) == "writers[0].publisher"
   expect bad_path(`, "controlled": true`, "") == "writers[0].controlled"
   expect bad_path(`"cap_songs": 10`, `"cap_songs": 10, "rate_day": 1`) == "contract.rate_day"
+  expect bad_path(`"cap_songs": 10`, `"cap_songs": 10, "cap_songs": 9`) == "contract.cap_songs"
 }
 
 test "an exception has to say whom it's for, and give one rate" {

@@ -36,6 +36,12 @@ test "a cover that the label pays above the cap costs the artist nothing" {
   ]
 }
 
+test "a co-written song isn't a cover, whichever writer is listed first" {
+  var entry = small_album()
+  entry.tracks[1].shares.reverse()
+  expect costs([deluxe(entry, 4)]).map(cover => cover.track) == ["Cover", "Epic"]
+}
+
 test "a cover's figures add up over batches" {
   expect costs([deluxe(small_album(), 4), deluxe(small_album(), 1)])[1]
     == CoverCost { track: "Epic", paid: 320, cost: 235.38, saved_if_dropped: 282.50 }

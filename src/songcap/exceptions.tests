@@ -39,6 +39,26 @@ test "a fixed rate is for the whole song, and may be for one writer on one editi
   expect settled(exceptions, edition: 1).dues() == [75, 37.50, 25, 200, 50]
 }
 
+test "an exception that names no editions applies on all of them" {
+  exceptions = [Exception { track: "Cover", percent: 40 }]
+  expect settled(exceptions, edition: 0).dues() == [75, 37.50, 100, 80]
+  expect settled(exceptions, edition: 1).dues() == [75, 37.50, 100, 80, 320]
+}
+
+test "an exception for a track, a writer and an edition leaves every other share alone" {
+  for_ann = [Exception { track: "Duet", writer: "Ann", editions: ["Deluxe"], rate: 0.05 }]
+  expect settled(for_ann, edition: 0).dues() == [75, 37.50, 100, 200]
+  expect settled(for_ann, edition: 1).dues() == [75, 25, 100, 200, 320]
+}
+
+test "a share can have a rate from one exception and be above the cap by another" {
+  rate = Exception { writer: "Cy", rate: 0.05 }
+  above = Exception { track: "Cover", above_cap: true }
+  batch = settled([rate, above])
+  expect batch.dues() == [75, 37.50, 100, 50] and batch.cap == 275
+  expect settled([above, rate]) == batch
+}
+
 test "a cover above the cap is paid by the label, and takes none of the artist's room" {
   batch = settled([Exception { track: "Cover", above_cap: true }])
   expect batch.payments.map(payment => payment.paid) == [75, 37.50, 100, 200]

@@ -12,6 +12,14 @@ test "sales are gathered by edition and rate table, oldest first" {
   expect ledger.accounts[1].batches.map(batch => batch.copies) == [3]
 }
 
+test "batches are oldest first, even if the rate tables were entered newest first" {
+  var entry = small_album()
+  entry.rate_tables.reverse()
+  sales = sales_from_csv("edition,date,copies\nCD,9999-12-31,7\nCD,2024-12-31,20\n")
+  batches = Ledger.settle(Album.new(entry), sales).accounts[0].batches
+  expect batches.map(batch => (batch.rates.per_song, batch.copies)) == [(0.10, 20), (0.20, 7)]
+}
+
 test "an edition with no sales has no batches" {
   expect settled("").accounts.map(account => account.batches.size) == [0, 0]
 }
@@ -27,6 +35,16 @@ test "a sale that can't be priced is refused" {
   expect settled("CD,2021-02-30,1") fails csv.RecordError { column: "date", line: 2, .. }
   expect settled("CD,2021-01-01,1,000") fails csv.ParseError { line: 2, .. }
   expect settled("CD,2021-01-01,{Int.max_value()}\n".repeat(2)) fails TooLarge {}
+}
+
+test "the sales' columns are found by name, and one that's missing or repeated is refused" {
+  expect sales_from_csv("copies,shop,date,edition\n3,Corner,2021-01-01,CD\n")
+    == [Sale { edition: "CD", date: date("2021-01-01"), copies: 3 }]
+  expect sales_from_csv("edition,date\n") fails csv.RecordError { column: "copies", .. }
+  expect sales_from_csv("edition,date,copies,copies\nCD,2021-01-01,1,2\n") fails csv.ParseError {
+    line: 1,
+    ..,
+  }
 }
 
 test "editions that each fit, but whose total doesn't, are refused" {
