@@ -1,168 +1,254 @@
 // Compares whole settlements of generated albums with a plain model in whole numbers. The model is
-// written from SPEC.md and README.md, and calls none of the library's arithmetic.
+// written from SPEC.md, README.md and NOTES.md. It starts from the clerk's entries, and calls none
+// of the library's matching or arithmetic.
+import time
 import ./album { Album }
 import ./batch { Batch }
 import ./covers
-import ./entries { AlbumEntry, Contract, EditionEntry, Exception, Share, Track }
-import ./ledger { Ledger, Sale }
-import ./rates { Length, Percentage }
-import ./samples { date, small_album }
+import ./entries { AlbumEntry, EditionEntry, Exception, Share, Track, Writer }
+import ./exceptions { ExceptionProblem }
+import ./ledger { Account, Ledger, Sale }
+import ./rates { RateTable }
+import ./sketches { AlbumSketch, ExceptionSketch, SaleSketch }
 import ./statements
 
-type WholePercent = Int where 0 <= it <= 100
-type Seconds = Int where 1 <= it <= 900
-type CapSongs = Int where 0 <= it <= 12
-type Copies = Int where 0 <= it <= 5_000_000
+// 100 percent, in a percentage's units.
+const whole = 1_000_000
 
-// Ann, the artist, has `artist_percent` of the song, and Bo has the rest.
-data Song { seconds: Seconds, artist_percent: WholePercent, deal: Deal, above_cap: Bool }
-type Deal = usual | half_statutory | four_cents
+// One writer's share on one edition, with the exceptions that name it.
+data Stake { track: Track, share: Share, writer: Writer, exceptions: List<Exception> }
 
-data Terms {
-  percent: WholePercent,
-  cap_percent: WholePercent?,
-  cap_songs: CapSongs,
-  is_frozen: Bool,
-  pays_long_songs: Bool,
+// The model's payment and batch. Their amounts are cents.
+data Owed { stake: Stake, due: Int, paid: Int }
+data Lot { rates: RateTable, copies: Int, cap: Int, owed: List<Owed> }
+
+fn stakes_on(entry: AlbumEntry, edition: EditionEntry) -> List<Stake> {
+  var stakes = List<Stake>()
+  for title in edition.tracks {
+    track = entry.tracks.first_where(each => each.title == title) else panic("it's entered")
+    for share in track.shares {
+      writer =
+        entry.writers.first_where(each => each.name == share.writer) else panic("it's entered")
+      var named = List<Exception>()
+      for exception in entry.exceptions {
+        if exception.track is some(only) and only != title { continue }
+        if exception.writer is some(only) and only != writer.name { continue }
+        if exception.editions.size > 0 and not exception.editions.has(edition.name) { continue }
+        named.push(exception)
+      }
+
+      stakes.push(Stake { track, share, writer, exceptions: named })
+    }
+  }
+
+  stakes
 }
 
-// The last day of the sample's first rate table, and the first day of its second.
-table Day | text: Str    | song_cents: Int | minute_cents: Int {
-  early   | "2024-12-31" | 10              | 2
-  late    | "2025-01-01" | 20              | 4
+fn Owed.is_capped(self) -> Bool { not @stake.exceptions.any(each => each.above_cap) }
+fn Owed.can_be_cut(self) -> Bool { @is_capped() and @stake.writer.controlled }
+
+// Whether an exception, which is the entry's last, is to be accepted after those before it.
+fn is_allowed(entry: AlbumEntry, exception: Exception) -> Bool {
+  var matched = List<Text>()
+  for edition in entry.editions {
+    for stake in stakes_on(entry, edition) {
+      rates = stake.exceptions.count(each => each.percent is not none or each.rate is not none)
+      if rates > 1 { return false }
+      if stake.exceptions.has(exception) { matched.push(edition.name) }
+    }
+  }
+
+  matched.size > 0 and exception.editions.all(name => matched.has(name))
 }
 
-data Owed { cents: Int, is_artists: Bool, above_cap: Bool }
+fn rates_on(entry: AlbumEntry, day: time.Date) -> RateTable {
+  entry.rate_tables.sorted_by(each => each.from).last_where(each => each.from <= day)
+    else panic("no day is before the first table")
+}
 
-fn statutory_cents(song: Song, day: Day) -> Int {
+fn statutory(track: Track, rates: RateTable) -> Int {
   var minutes = 0
-  while minutes * 60 < song.seconds { minutes += 1 }
-  max(day.song_cents, day.minute_cents * minutes)
+  while minutes * 60 < track.length.seconds { minutes += 1 }
+  max(rates.per_song.units, rates.per_minute.units * minutes)
 }
 
-// What the whole song earns a copy, in hundredths of a cent.
-fn song_rate(song: Song, is_artists: Bool, terms: Terms, day: Day) -> Int {
-  if song.deal == :four_cents { return 400 }
-  if song.deal == :half_statutory { return 50 * statutory_cents(song, day) }
-  if not is_artists { return 100 * statutory_cents(song, day) }
-
-  agreed: Day = if terms.is_frozen { :early } else { day }
-  terms.percent
-    * if terms.pays_long_songs { statutory_cents(song, agreed) } else { agreed.song_cents }
-}
-
-fn owed_on(songs: [Song], terms: Terms, day: Day, copies: Int) -> List<Owed> {
-  var owed = List<Owed>()
-  for song in songs {
-    for (is_artists, share) in [(true, song.artist_percent), (false, 100 - song.artist_percent)] {
-      if share == 0 { continue }
-      cents = (song_rate(song, is_artists, terms, day) * share * copies + 5000) / 10_000
-      owed.push(Owed { cents, is_artists, above_cap: song.above_cap })
-    }
+// What the whole song earns a copy, as a rate's units times a percentage's.
+fn song_rate(entry: AlbumEntry, stake: Stake, rates: RateTable, agreed: RateTable) -> Int {
+  for exception in stake.exceptions {
+    if exception.rate is some(rate) { return rate.units * whole }
+    if exception.percent is some(percent) { return statutory(stake.track, rates) * percent.units }
   }
 
-  owed
-}
-
-fn cap_cents(terms: Terms, day: Day, copies: Int) -> Int {
-  song_cents = if terms.is_frozen { Day.early.song_cents } else { day.song_cents }
-  (terms.cap_songs * song_cents * (terms.cap_percent else terms.percent) * copies + 50) / 100
-}
-
-fn loss_cents(songs: [Song], terms: Terms, day: Day, copies: Int) -> Int {
-  capped = owed_on(songs, terms, day, copies).filter(each => not each.above_cap)
-  max(capped.sum(each => each.cents) - cap_cents(terms, day, copies), 0)
-}
-
-// Each track is titled by its position.
-fn entry_of(songs: [Song], terms: Terms) -> AlbumEntry {
-  var entry = AlbumEntry { ..small_album(), tracks: [] }
-  entry.contract = Contract {
-    controlled_percent: Percentage(terms.percent),
-    cap_percent: terms.cap_percent.map(percent => Percentage(percent)),
-    cap_songs: terms.cap_songs,
-    rate_date: if terms.is_frozen { date(Day.early.text) } else { none },
-    pays_long_songs: terms.pays_long_songs,
-  }
-
-  for at, song in songs {
-    title = "{at}"
-    shares = [("Ann", song.artist_percent), ("Bo", 100 - song.artist_percent)]
-      .filter(((_, percent)) => percent > 0)
-      .map(((writer, percent)) => Share { writer, percent: Percentage(percent) })
-    entry.tracks.push(Track { title, length: Length { seconds: song.seconds }, shares })
-
-    if song.above_cap {
-      entry.exceptions.push(Exception { track: title, above_cap: true })
-    }
-
-    match song.deal {
-      :usual => {}
-      :half_statutory => entry.exceptions.push(Exception { track: title, percent: 50 })
-      :four_cents => entry.exceptions.push(Exception { track: title, rate: 0.04 })
-    }
-  }
-
-  entry.editions = [EditionEntry { name: "CD", tracks: entry.tracks.map(track => track.title) }]
-  entry
-}
-
-fn check_payments(batch: Batch, owed: [Owed], cap: Int) {
-  outside = owed.filter(each => not each.above_cap and not each.is_artists).sum(each => each.cents)
-  own = owed.filter(each => not each.above_cap and each.is_artists).sum(each => each.cents)
-  above = owed.filter(each => each.above_cap).sum(each => each.cents)
-  room = max(cap - outside, 0)
-
-  expect batch.payments.map(payment => payment.due.units) == owed.map(each => each.cents)
-  expect batch.artist_charge.units == max(outside - cap, 0)
-  expect batch.label_cost.units == min(outside + own, cap) + above
-  for at, each in owed {
-    paid = batch.payments[at].paid.units
-    if each.is_artists and not each.above_cap and own > room {
-      expect -own < i128(paid) * own - i128(each.cents) * room < own
+  if not stake.writer.controlled { return statutory(stake.track, rates) * whole }
+  entry.contract.controlled_percent.units
+    * if entry.contract.pays_long_songs {
+      statutory(stake.track, agreed)
     } else {
-      expect paid == each.cents
+      agreed.per_song.units
     }
+}
+
+fn nearest_cent(rate: Int, share: Int, copies: Int) -> Int {
+  cent = i128(10_000) * whole * whole
+  Int((i128(rate) * share * copies + cent / 2) / cent)
+}
+
+// Rounds each part down, and then gives a cent at a time to the first that's owed the most.
+fn shared_out(pot: Int, weights: [Int]) -> List<Int> {
+  total = weights.sum()
+  if pot >= total { return copy weights }
+
+  var parts = weights.map(weight => Int(i128(pot) * weight / total))
+  while parts.sum() < pot {
+    short = List.filled_by(parts.size, at => i128(pot) * weights[at] - i128(parts[at]) * total)
+    var neediest = 0
+    for at in 0..parts.size {
+      if short[at] > short[neediest] { neediest = at }
+    }
+
+    parts[neediest] += 1
+  }
+
+  parts
+}
+
+fn lot_of(entry: AlbumEntry, edition: EditionEntry, rates: RateTable, copies: Int) -> Lot {
+  contract = entry.contract
+  agreed = if contract.rate_date is some(day) { rates_on(entry, day) } else { rates }
+  cap_rate = agreed.per_song.units * (contract.cap_percent else contract.controlled_percent).units
+  cap = nearest_cent(cap_rate * (edition.cap_songs else contract.cap_songs), whole, copies)
+
+  var owed = stakes_on(entry, edition).map(stake => {
+    due = nearest_cent(song_rate(entry, stake, rates, agreed), stake.share.percent.units, copies)
+    Owed { stake, due, paid: due }
+  })
+
+  outside = owed.filter(each => each.is_capped() and not each.can_be_cut()).sum(each => each.due)
+  own = owed.map(each => if each.can_be_cut() { each.due } else { 0 })
+  for at, part in shared_out(max(cap - outside, 0), own) {
+    if owed[at].can_be_cut() { owed[at].paid = part }
+  }
+
+  Lot { rates, copies, cap, owed }
+}
+
+fn lots_of(entry: AlbumEntry, edition: EditionEntry, sales: [Sale]) -> List<Lot> {
+  sales
+    .filter(sale => sale.edition == edition.name)
+    .sorted_by(sale => sale.date)
+    .group_by(sale => rates_on(entry, sale.date).from)
+    .map((from, rows) => lot_of(entry, edition, rates_on(entry, from), rows.sum(row => row.copies)))
+}
+
+// What the artist would lose if these tracks were left off.
+fn Lot.loss_without(self, titles: [Text]) -> Int {
+  kept = @owed.filter(each => each.is_capped() and not titles.has(each.stake.track.title))
+  max(kept.sum(each => each.due) - @cap, 0)
+}
+
+fn Lot.on_track(self, title: Str) -> List<Owed> {
+  @owed.filter(each => each.stake.track.title == title)
+}
+
+fn check_batch(batch: Batch, lot: Lot) {
+  expect batch.rates == lot.rates and batch.copies == lot.copies
+  expect batch.contract_cap.units == lot.cap
+  expect batch.payments.size == lot.owed.size
+  for at, owed in lot.owed {
+    payment = batch.payments[at]
+    credit = payment.credit
+    expect credit.track == owed.stake.track.title and credit.length == owed.stake.track.length
+    expect credit.writer == owed.stake.writer.name and credit.share == owed.stake.share.percent
+    expect payment.due.units == owed.due and payment.paid.units == owed.paid
+  }
+
+  under = lot.owed.filter(each => each.is_capped()).sum(each => each.paid)
+  above = lot.owed.filter(each => not each.is_capped()).sum(each => each.paid)
+  expect batch.artist_charge.units == max(under - lot.cap, 0)
+  expect batch.label_cost.units == min(under, lot.cap) + above
+}
+
+fn check_statements(account: Account, lots: [Lot]) {
+  var expected = Map<Text, List<(Text, Int)>>()
+  for lot in lots {
+    for owed in lot.owed {
+      what = "{owed.stake.track.title} {owed.stake.writer.name} {lot.rates.from} {lot.copies}"
+      expected.get_or_insert(owed.stake.writer.publisher, []).push((what, owed.paid))
+    }
+  }
+
+  found = statements.for_edition(account)
+  expect found.map(statement => "{statement.publisher}") == expected.keys()
+  for statement in found {
+    lines = statement.lines.map(line => {
+      credit = line.payment.credit
+      ("{credit.track} {credit.writer} {line.rates.from} {line.copies}", line.payment.paid.units)
+    })
+
+    expect statement.edition == account.edition and lines == expected[statement.publisher]
+    expect statement.total().units == lines.sum(line => line.1)
   }
 }
 
-fn check_covers(batch: Batch, songs: [Song], terms: Terms, day: Day) {
-  loss = loss_cents(songs, terms, day, batch.copies)
-  found = covers.costs([batch])
-  expect found.size == songs.count(song => song.artist_percent == 0)
+fn check_covers(batches: [Batch], lots: [Lot], edition: EditionEntry) {
+  titles: List<Text> = edition.tracks
+    .filter(
+      title => lots.any(lot => not lot.on_track(title).any(each => each.stake.writer.controlled))
+    )
+    .map(title => "{title}")
+  parts = lots.map(
+    lot => shared_out(
+      lot.loss_without([]) - lot.loss_without(titles),
+      titles.map(
+        title => lot.on_track(title).filter(each => each.is_capped()).sum(each => each.paid)
+      ),
+    )
+  )
 
-  originals = songs.filter(song => song.artist_percent > 0)
-  expect found.sum(cover => cover.cost.units)
-    == loss - loss_cents(originals, terms, day, batch.copies)
-  for cover in found {
-    var others = copy songs
-    _ = others.remove(cover.track.to_int() else panic("a title is a position"))
-    expect cover.saved_if_dropped.units == loss - loss_cents(others, terms, day, batch.copies)
+  found = covers.costs(batches)
+  expect found.map(cover => "{cover.track}") == titles
+  for at, cover in found {
+    expect cover.paid.units == lots.sum(lot => lot.on_track(cover.track).sum(each => each.paid))
+    expect cover.cost.units == parts.sum(part => part[at])
+    expect cover.saved_if_dropped.units
+      == lots.sum(lot => lot.loss_without([]) - lot.loss_without([cover.track]))
     expect cover.cost <= cover.saved_if_dropped
   }
 }
 
-test "an album is settled as the model says" (
-  first: Song,
-  rest: List<Song>,
-  terms: Terms,
-  sold: List<(Day, Copies)>,
-) {
-  songs = [first] + rest
-  sales = sold.map(((day, copies)) => Sale { edition: "CD", date: date(day.text), copies })
-  account = Ledger.settle(Album.new(entry_of(songs, terms)), sales).accounts[0]
+// Adds each exception that the model allows, and expects the library to refuse the others.
+fn negotiate(edit entry: AlbumEntry, proposals: [ExceptionSketch]) {
+  for proposal in proposals {
+    exception = proposal.exception(entry.tracks)
+    entry.exceptions.push(exception)
+    if is_allowed(entry, exception) { continue }
 
-  days = Day.all.filter(day => sold.any(sale => sale.0 == day))
-  expect account.batches.size == days.size
-  var owed_to_bo = 0
-  for at, day in days {
-    copies = sold.filter(sale => sale.0 == day).sum(sale => sale.1)
-    owed = owed_on(songs, terms, day, copies)
-    check_payments(account.batches[at], owed, cap_cents(terms, day, copies))
-    check_covers(account.batches[at], songs, terms, day)
-    owed_to_bo += owed.filter(each => not each.is_artists).sum(each => each.cents)
+    expect Album.new(entry) fails ExceptionProblem { .. }
+    _ = entry.exceptions.pop()
   }
+}
 
-  to_bo = statements.for_edition(account).filter(statement => statement.publisher == "Big Music")
-  expect to_bo.size <= 1 and to_bo.sum(statement => statement.total().units) == owed_to_bo
+test "an album is settled as the model says" (
+  sketch: AlbumSketch,
+  proposals: List<ExceptionSketch>,
+  sold: List<SaleSketch>,
+) {
+  var entry = sketch.entry()
+  negotiate(edit entry, proposals)
+  sales = sold.map(each => each.sale())
+  accounts = Ledger.settle(Album.new(entry), sales).accounts
+
+  expect accounts.map(account => account.edition) == entry.editions.map(edition => edition.name)
+  for at, edition in entry.editions {
+    batches = accounts[at].batches
+    lots = lots_of(entry, edition, sales)
+    expect batches.size == lots.size
+    for i, lot in lots {
+      check_batch(batches[i], lot)
+      check_covers([batches[i]], [lot], edition)
+    }
+
+    check_statements(accounts[at], lots)
+    check_covers(batches, lots, edition)
+  }
 }

@@ -1,0 +1,154 @@
+// Turns generated values into an album's entries. Names come from small sets, so that writers,
+// editions, exceptions and sales often overlap.
+import ./entries { AlbumEntry, Contract, EditionEntry, Exception, Share, Track, Writer }
+import ./ledger { Sale }
+import ./rates { Length, Millionths, Percentage, Rate, RateTable }
+import ./samples { date }
+
+type Person = ann | bo | cy | di
+type Publisher = harbor | oak | quill
+type Format = cd | lp | tape
+
+type Seconds = Int where 1 <= it <= 900
+type Weight = Int where 1 <= it <= 100
+type CapSongs = Int where 0 <= it <= 12
+type Copies = Int where 0 <= it <= 5_000_000
+type WholePercent = Int where 0 <= it <= 125
+type Cents = Int where 0 <= it <= 20
+type TenThousandths = Int where 0 <= it <= 9999
+
+// Tables may start on any of these, so sales fall on a table's first day and on the day before.
+table Day | text: Str {
+  first   | "2020-01-01"
+  eve     | "2024-12-31"
+  new     | "2025-01-01"
+  summer  | "2025-07-01"
+  far     | "9999-12-31"
+}
+
+data Fraction { percent: WholePercent, rest: TenThousandths }
+data Dollars { cents: Cents, rest: TenThousandths }
+type Prices = realistic | made_up(per_song: Dollars, per_minute: Dollars)
+
+data Role { publisher: Publisher, controlled: Bool }
+
+// The song is shared by weight, so three equal weights make thirds.
+data Song { seconds: Seconds, writer: (Person, Weight), others: [(Person, Weight)?; 3] }
+
+// An edition has the first song, and each other whose place in `omits` is false. That wraps around.
+data Pressing { cap_songs: CapSongs?, omits: [Bool; 3], is_reversed: Bool }
+
+data Terms {
+  percent: Fraction,
+  cap_percent: Fraction?,
+  cap_songs: CapSongs,
+  frozen_on: Day?,
+  pays_long_songs: Bool,
+}
+
+pub data AlbumSketch {
+  terms: Terms,
+  first_prices: Prices,
+  later_prices: [(Day, Prices)?; 3],
+  roles: [Role; 4],
+  first_song: Song,
+  other_songs: List<Song>,
+  pressings: [Pressing; 3],
+}
+
+type Grant = above_cap | percent(Fraction, above_cap: Bool) | rate(Dollars, above_cap: Bool)
+
+pub data ExceptionSketch { song: Size?, writer: Person?, editions: [Format; 2]?, grant: Grant }
+pub data SaleSketch { edition: Format, day: Day, copies: Copies }
+
+// Returns entries that are always valid, with no exceptions. Each track is titled by its position.
+pub fn AlbumSketch.entry(self) -> AlbumEntry {
+  songs = [@first_song] + @other_songs
+  AlbumEntry {
+    title: "Generated",
+    artist: "Anyone",
+    contract: @terms.contract(),
+    rate_tables: @rate_tables(),
+    writers: Person.all.map(person => Writer {
+      name: person.name,
+      publisher: @roles[Int(person)].publisher.name,
+      controlled: @roles[Int(person)].controlled,
+    }),
+    tracks: List.filled_by(songs.size, at => songs[at].track("{at}")),
+    editions: Format.all.map(format => @pressings[Int(format)].edition(format.name, songs.size)),
+  }
+}
+
+// The oldest table is entered last, after the others in any order.
+fn AlbumSketch.rate_tables(self) -> List<RateTable> {
+  by_day = Map.of_pairs(@later_prices.filter_map(each => each) + [(Day.first, @first_prices)])
+  by_day.map((day, prices) => match prices {
+    :realistic => RateTable { from: date(day.text), per_song: 0.127, per_minute: 0.0245 }
+    :made_up(song, minute) => RateTable {
+      from: date(day.text),
+      per_song: song.rate(),
+      per_minute: minute.rate(),
+    }
+  })
+}
+
+fn Terms.contract(self) -> Contract {
+  Contract {
+    controlled_percent: @percent.percentage(),
+    cap_percent: @cap_percent.map(percent => percent.percentage()),
+    cap_songs: @cap_songs,
+    rate_date: @frozen_on.map(day => date(day.text)),
+    pays_long_songs: @pays_long_songs,
+  }
+}
+
+fn Song.track(self, title: Str) -> Track {
+  weights = Map.of_pairs([@writer] + @others.filter_map(each => each))
+  percents = Percentage(100).split_by_weights(weights.values()) else panic("weights are positive")
+  people = weights.keys()
+  Track {
+    title,
+    length: Length { seconds: @seconds },
+    shares: List.filled_by(people.size, at => Share {
+      writer: people[at].name,
+      percent: percents[at],
+    }),
+  }
+}
+
+fn Pressing.edition(self, name: Str, song_count: Size) -> EditionEntry {
+  var entry = EditionEntry { name, tracks: [], cap_songs: @cap_songs }
+  for at in 0..song_count {
+    if at == 0 or not @omits[at % 3] { entry.tracks.push("{at}") }
+  }
+
+  if @is_reversed { entry.tracks.reverse() }
+  entry
+}
+
+// The exception may match nothing, or clash with another. One that would name nothing is the CD's.
+pub fn ExceptionSketch.exception(self, tracks: [Track]) -> Exception {
+  var formats = List<Format>()
+  if @editions is some(named) { formats.extend(named) }
+  if @song is none and @writer is none and formats.is_empty() { formats.push(:cd) }
+
+  above_cap = Exception {
+    track: @song.map(at => tracks[at % tracks.size].title),
+    writer: if @writer is some(person) { person.name } else { none },
+    editions: formats.map(format => format.name),
+    above_cap: true,
+  }
+
+  match @grant {
+    :above_cap => above_cap
+    :percent(part, above) => Exception { ..above_cap, percent: part.percentage(), above_cap: above }
+    :rate(dollars, above) => Exception { ..above_cap, rate: dollars.rate(), above_cap: above }
+  }
+}
+
+pub fn SaleSketch.sale(self) -> Sale {
+  Sale { edition: @edition.name, date: date(@day.text), copies: @copies }
+}
+
+fn Fraction.percentage(self) -> Percentage { Percentage.units(@percent * 10_000 + @rest) }
+fn Dollars.rate(self) -> Rate { Millionths.units(@cents * 10_000 + @rest) }
