@@ -39,18 +39,12 @@ pub type Batch {
       payment.paid == 0
     }
   }
+  // Each squeezed share is less than a cent from its exact proportion of the room.
+  claim is_in_proportion(@payments, @cap)
 
 pub fn Batch.settle(album: Album, edition: Edition, rates: RateTable, copies: Count) -> Batch {
   claim if succeeds {
-    result.copies == copies and result.payments.size == edition.credits.size
-  }
-
-  claim if succeeds { result.cap_price.comes_to(result.contract_cap, copies, 100) }
-  claim if succeeds {
-    every i, payment in result.payments {
-      payment.credit == edition.credits[i]
-        and payment.price.comes_to(payment.due, copies, payment.credit.share)
-    }
+    result.rates == rates and result.copies == copies and result.is_priced_for(album, edition)
   }
 
   // Nothing in the artist's contract has a say in what an outside writer is paid.
@@ -91,6 +85,36 @@ pub fn Batch.settle(album: Album, edition: Edition, rates: RateTable, copies: Co
   }
 }
 
+// Whether the batch has the contract's cap for this edition, and a payment for each of its credits
+// that's due at the right price.
+pub spec fn Batch.is_priced_for(self, album: Album, edition: Edition) -> Bool {
+  is_cap_price(@cap_price, album, edition, @rates)
+    and @cap_price.comes_to(@contract_cap, @copies, 100)
+    and @payments.size == edition.credits.size
+    and every i, payment in @payments {
+      payment.credit == edition.credits[i]
+        and is_right_price(payment.price, album, payment.credit, @rates)
+        and payment.price.comes_to(payment.due, @copies, payment.credit.share)
+    }
+}
+
+spec fn is_cap_price(price: Price, album: Album, edition: Edition, rates: RateTable) -> Bool {
+  price.rate.units == (album.frozen_rates else rates).per_song.units * edition.cap_songs
+    and price.percent == (album.contract.cap_percent else album.contract.controlled_percent)
+}
+
+// The contract only sets the price of an artist's share that has no negotiated rate.
+spec fn is_right_price(price: Price, album: Album, credit: Credit, rates: RateTable) -> Bool {
+  if credit.standing == :outside or credit.deal is not none {
+    return is_full_price(price, credit, rates)
+  }
+
+  agreed = album.frozen_rates else rates
+  minutes = if album.contract.pays_long_songs { (credit.length.seconds + 59) / 60 } else { 0 }
+  price.percent == album.contract.controlled_percent
+    and price.rate.units == max(agreed.per_song.units, agreed.per_minute.units * minutes)
+}
+
 spec fn is_full_price(price: Price, credit: Credit, rates: RateTable) -> Bool {
   by_length = rates.per_minute.units * ((credit.length.seconds + 59) / 60)
   statutory = max(rates.per_song.units, by_length)
@@ -99,6 +123,21 @@ spec fn is_full_price(price: Price, credit: Credit, rates: RateTable) -> Bool {
     some(:percent_of_statutory(agreed)) => price.percent == agreed and price.rate.units == statutory
     some(:fixed(agreed)) => price.percent == 100 and price.rate == agreed
   }
+}
+
+spec fn is_in_proportion(payments: [Payment], limit: Amount) -> Bool {
+  own = payments.sum(payment => if can_be_cut(payment.credit) { payment.due.units } else { 0 })
+  room = limit.units
+    - payments.sum(payment => if can_be_cut(payment.credit) { 0 } else { payment.due.units })
+  every payment in payments {
+    if can_be_cut(payment.credit) and 0 <= room < own {
+      -own < payment.paid.units * own - room * payment.due.units < own
+    }
+  }
+}
+
+spec fn can_be_cut(credit: Credit) -> Bool {
+  credit.standing == :controlled and not credit.above_cap
 }
 
 // What the cap took from the artist's own shares.
@@ -124,7 +163,7 @@ fn Payment.demand(self) -> Demand {
 pub fn Payment.cut(self) -> Amount { @due - @paid }
 
 fn price_of(album: Album, credit: Credit, rates: RateTable) -> Price {
-  claim if succeeds and credit.standing == :outside { is_full_price(result, credit, rates) }
+  claim if succeeds { is_right_price(result, album, credit, rates) }
 
   match credit.deal {
     none => usual_price(album, credit, rates)
@@ -150,6 +189,8 @@ fn usual_price(album: Album, credit: Credit, rates: RateTable) -> Price {
 }
 
 fn cap_price_of(album: Album, edition: Edition, rates: RateTable) -> Price {
+  claim if succeeds { is_cap_price(result, album, edition, rates) }
+
   per_song = (album.frozen_rates else rates).per_song
   Price {
     rate: Millionths.units(per_song.units.checked_mul(edition.cap_songs) else fail TooLarge {}),
