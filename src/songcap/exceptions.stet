@@ -1,6 +1,6 @@
 // Applies the negotiated exceptions to the shares that they name.
 import ./album { Credit, Edition }
-import ./entries { Exception }
+import ./entries { Exception, Name }
 import ./rates { Percent, Rate }
 
 // A rate that replaces a share's usual one. It's for the whole song, before the writer's share.
@@ -23,12 +23,36 @@ pub ExceptionProblem is Shown {
 // An exception that matches nothing is refused, since it's probably a misspelling that would leave
 // someone at the wrong rate. So are two rates for one share, so that the order never matters.
 pub fn apply(exceptions: [Exception], take editions: List<Edition>) -> List<Edition> {
+  spec entered = old editions
+  claim if succeeds { result.size == entered.size }
+  claim if succeeds {
+    every i, edition in result { is_negotiated(edition, entered[i], exceptions) }
+  }
+
   for index, exception in exceptions {
+    invariant editions.size == entered.size
+    invariant every i, each in editions { is_negotiated(each, entered[i], exceptions[..index]) }
+
     number = index + 1
     var matched = Set<Text>()
-    for edit edition in editions {
+    for at, edit edition in editions {
+      invariant editions.size == entered.size
+      invariant every i in 0..at { is_negotiated(editions[i], entered[i], exceptions[..number]) }
+      invariant every i in at..editions.size {
+        is_negotiated(editions[i], entered[i], exceptions[..index])
+      }
+
       if not exception.editions.is_empty() and not exception.editions.has(edition.name) { continue }
-      for edit credit in edition.credits {
+      for place, edit credit in edition.credits {
+        invariant edition.credits.size == entered[at].credits.size
+        invariant every j in 0..place {
+          has_terms(edition.credits[j], entered[at].credits[j], edition.name, exceptions[..number])
+        }
+
+        invariant every j in place..edition.credits.size {
+          has_terms(edition.credits[j], entered[at].credits[j], edition.name, exceptions[..index])
+        }
+
         if not names(exception, credit) { continue }
         grant(exception, number, edit credit)
         _ = matched.add(edition.name)
@@ -43,6 +67,49 @@ pub fn apply(exceptions: [Exception], take editions: List<Edition>) -> List<Edit
   }
 
   editions
+}
+
+spec fn is_negotiated(edition: Edition, entered: Edition, exceptions: [Exception]) -> Bool {
+  edition.name == entered.name
+    and edition.cap_songs == entered.cap_songs
+    and has_credits(edition, entered.credits, exceptions)
+}
+
+// Whether the edition has just these credits, in this order, with the exceptions applied to them.
+pub spec fn has_credits(edition: Edition, entered: [Credit], exceptions: [Exception]) -> Bool {
+  edition.credits.size == entered.size and every i, credit in edition.credits {
+    has_terms(credit, entered[i], edition.name, exceptions)
+  }
+}
+
+// Only a credit's terms change. It gets those of each exception that's for it, and no others.
+spec fn has_terms(credit: Credit, was: Credit, edition: Name, exceptions: [Exception]) -> Bool {
+  credit == Credit { ..was, deal: credit.deal, above_cap: credit.above_cap }
+    and credit.above_cap
+      == (was.above_cap or any each in exceptions { is_for(each, edition, was) and each.above_cap })
+    and (credit.deal == was.deal
+      or any each in exceptions { is_for(each, edition, was) and sets_rate(each) })
+    and every each in exceptions {
+      if is_for(each, edition, was) and sets_rate(each) { is_agreed(credit.deal, each) }
+    }
+}
+
+spec fn is_for(exception: Exception, edition: Name, credit: Credit) -> Bool {
+  (exception.editions.size == 0 or exception.editions.has(edition))
+    and (exception.track else credit.track) == credit.track
+    and (exception.writer else credit.writer) == credit.writer
+}
+
+spec fn sets_rate(exception: Exception) -> Bool {
+  exception.rate is not none or exception.percent is not none
+}
+
+spec fn is_agreed(deal: Deal?, exception: Exception) -> Bool {
+  match deal {
+    none => false
+    some(:percent_of_statutory(percent)) => exception.percent == percent
+    some(:fixed(rate)) => exception.rate == rate
+  }
 }
 
 fn names(exception: Exception, credit: Credit) -> Bool {
