@@ -2,7 +2,7 @@
 import json
 import time
 import ./cap { Standing }
-import ./entries { AlbumEntry, Contract, EditionEntry, Name, SharePercent, Track, Writer }
+import ./entries { AlbumEntry, Contract, EditionEntry, Name, Share, SharePercent, Track, Writer }
 import ./exceptions { Deal }
 import ./rates { Count, Length, Percentage, RateTable }
 
@@ -15,6 +15,9 @@ pub type Album {
   pub readonly frozen_rates: RateTable?,
   pub readonly editions: List<Edition>,
 }
+  // So a sale belongs to just one edition and one rate table.
+  claim @editions.all_distinct(edition => edition.name)
+  claim @rate_tables.all_distinct(each => each.from)
 
 // `credits` has every share of every track, in the edition's order.
 pub data Edition { name: Name, cap_songs: Count, credits: List<Credit> }
@@ -55,15 +58,59 @@ pub AlbumProblem is Shown {
 pub fn Album.from_json(text: [u8]) -> Album { Album.new(json.decode_strict<AlbumEntry>(text)) }
 
 pub fn Album.new(entry: AlbumEntry) -> Album {
+  claim if succeeds {
+    result.contract == entry.contract and result.rate_tables == entry.rate_tables
+  }
+
+  claim if succeeds {
+    match entry.contract.rate_date {
+      none => result.frozen_rates is none
+      some(date) =>
+        result.frozen_rates is some(frozen) and frozen.is_in_force(entry.rate_tables, date)
+    }
+  }
+
+  // A name in the entries means just one writer or track.
+  claim if succeeds { entry.writers.all_distinct(writer => writer.name) }
+  claim if succeeds { entry.tracks.all_distinct(track => track.title) }
+
+  // Each edition has the shares that the clerk entered, and they make up the whole of each track.
+  claim if succeeds { result.editions.size == entry.editions.size }
+  claim if succeeds {
+    every i, listed in entry.editions {
+      result.editions[i].name == listed.name
+        and result.editions[i].cap_songs == (listed.cap_songs else entry.contract.cap_songs)
+        and exceptions.has_credits(
+          result.editions[i],
+          entered_on(entry, listed.tracks),
+          entry.exceptions,
+        )
+    }
+  }
+
+  claim if succeeds {
+    every listed in entry.editions { lists_whole_tracks(entry, listed) }
+  }
+
   refuse_repeats("the rate table from", entry.rate_tables.map(each => "{each.from}"))
   refuse_repeats("the writer", entry.writers.map(writer => writer.name))
   refuse_repeats("the track", entry.tracks.map(track => track.title))
   refuse_repeats("the edition", entry.editions.map(edition => edition.name))
 
   var writers = Map<Text, Writer>(), credits_by_track = Map<Text, List<Credit>>()
-  for writer in entry.writers { writers[writer.name] = writer }
-  for track in entry.tracks { credits_by_track[track.title] = credits_of(track, writers) }
-  editions = entry.editions.map(edition => edition_of(edition, entry.contract, credits_by_track))
+  for writer in entry.writers {
+    invariant every name, found in writers { writer_named(entry, name) == found }
+
+    writers[writer.name] = writer
+  }
+
+  for track in entry.tracks {
+    invariant is_as_entered(credits_by_track, entry)
+
+    credits_by_track[track.title] = credits_of(track, writers)
+  }
+
+  editions = entry.editions.map(edition => edition_of(edition, entry, credits_by_track))
 
   Album {
     title: entry.title,
@@ -72,6 +119,49 @@ pub fn Album.new(entry: AlbumEntry) -> Album {
     rate_tables: entry.rate_tables,
     frozen_rates: frozen_rates_of(entry),
     editions: exceptions.apply(entry.exceptions, editions),
+  }
+}
+
+// The shares of these tracks as the clerk entered them, before any exception.
+spec fn entered_on(entry: AlbumEntry, titles: [Name]) -> [Credit] {
+  titles.flat_map(title => entered_for(entry, title))
+}
+
+spec fn entered_for(entry: AlbumEntry, title: Text) -> [Credit] {
+  track = entry.tracks.first_where(each => each.title == title) else return []
+  track.shares.filter_map(share => entered_credit(track, share, writer_named(entry, share.writer)))
+}
+
+spec fn writer_named(entry: AlbumEntry, name: Text) -> Writer? {
+  entry.writers.first_where(writer => writer.name == name)
+}
+
+spec fn entered_credit(track: Track, share: Share, found: Writer?) -> Credit? {
+  writer = found else return none
+  Credit {
+    track: track.title,
+    length: track.length,
+    writer: share.writer,
+    publisher: writer.publisher,
+    share: share.percent,
+    standing: if writer.controlled { :controlled } else { :outside },
+    deal: none,
+    above_cap: false,
+  }
+}
+
+spec fn is_whole(credits: [Credit]) -> Bool {
+  credits.sum(credit => credit.share.units) == 1_000_000
+}
+
+spec fn lists_whole_tracks(entry: AlbumEntry, listed: EditionEntry) -> Bool {
+  listed.tracks.all_distinct(title => title)
+    and every title in listed.tracks { is_whole(entered_for(entry, title)) }
+}
+
+spec fn is_as_entered(credits_by_track: Map<Text, List<Credit>>, entry: AlbumEntry) -> Bool {
+  every title, credits in credits_by_track {
+    credits == entered_for(entry, title) and is_whole(credits)
   }
 }
 
@@ -88,6 +178,12 @@ fn credits_of(track: Track, writers: Map<Text, Writer>) -> List<Credit> {
     every credit in result {
       writers.get(credit.writer) is some(writer)
         and (credit.standing == :controlled) == writer.controlled
+    }
+  }
+
+  claim if succeeds {
+    result.size == track.shares.size and every i, share in track.shares {
+      entered_credit(track, share, writers.get(share.writer)) == result[i]
     }
   }
 
@@ -113,23 +209,34 @@ fn credits_of(track: Track, writers: Map<Text, Writer>) -> List<Credit> {
 }
 
 fn edition_of(
-  entry: EditionEntry,
-  contract: Contract,
+  listed: EditionEntry,
+  entry: AlbumEntry,
   credits_by_track: Map<Text, List<Credit>>,
 ) -> Edition {
-  if entry.tracks.is_empty() { fail AlbumProblem.no_tracks(entry.name) }
-  what = "on the edition \"{entry.name}\", the track"
-  refuse_repeats(what, entry.tracks)
+  proved require is_as_entered(credits_by_track, entry)
+  claim if succeeds { result.name == listed.name }
+  claim if succeeds {
+    result.cap_songs == (listed.cap_songs else entry.contract.cap_songs)
+  }
+
+  claim if succeeds { result.credits == entered_on(entry, listed.tracks) }
+  claim if succeeds { lists_whole_tracks(entry, listed) }
+
+  if listed.tracks.is_empty() { fail AlbumProblem.no_tracks(listed.name) }
+  what = "on the edition \"{listed.name}\", the track"
+  refuse_repeats(what, listed.tracks)
 
   var credits = List<Credit>()
-  for title in entry.tracks {
+  for title in listed.tracks {
     credits.extend(credits_by_track.get(title) else fail AlbumProblem.unknown(what, title))
   }
 
-  Edition { name: entry.name, cap_songs: entry.cap_songs else contract.cap_songs, credits }
+  Edition { name: listed.name, cap_songs: listed.cap_songs else entry.contract.cap_songs, credits }
 }
 
 fn refuse_repeats(what: Str, names: [Text]) {
+  claim succeeds == names.all_distinct(name => name)
+
   var seen = Set<Text>()
   for name in names {
     if not seen.add(name) { fail AlbumProblem.repeated(what, name) }

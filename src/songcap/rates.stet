@@ -47,6 +47,13 @@ pub fn table_on(tables: [RateTable], date: time.Date) -> RateTable? {
   tables.filter(each => each.from <= date).max_by(each => each.from)
 }
 
+// Whether this is the latest of the tables to start on or before the date.
+pub spec fn RateTable.is_in_force(self, tables: [RateTable], date: time.Date) -> Bool {
+  tables.has(self)
+    and @from <= date
+    and every other in tables { other.from <= @from or other.from > date }
+}
+
 // A song earns the rate per song, or the rate for each minute that it starts if that's more.
 pub fn RateTable.full_rate(self, length: Length) -> Rate {
   claim if succeeds {
