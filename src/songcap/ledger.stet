@@ -1,4 +1,6 @@
 // Settles an album's sales, edition by edition.
+part lemmas/ledger
+
 import csv
 import time
 import ./album { Album, Edition }
@@ -41,9 +43,36 @@ pub fn sales_from_csv(text: Str) -> List<Sale> {
 type Tally = Map<(Text, time.Date), Count>
 
 pub fn Ledger.settle(album: Album, sales: [Sale]) -> Ledger {
+  claim if succeeds { result.accounts.size == album.editions.size }
+  claim if succeeds {
+    every i, account in result.accounts { account.settles(album, album.editions[i], sales) }
+  }
+
+  // No copy goes unpaid, or is paid for twice.
+  claim if succeeds {
+    every sale in sales {
+      any account in result.accounts { account.edition == sale.edition }
+    }
+  }
+
+  claim if succeeds {
+    every account in result.accounts {
+      account.batches.sum(batch => batch.copies) == copies_of(sales, account.edition)
+    }
+  }
+
+  // Sales that can be priced are only refused for their size.
+  claim if every sale in sales { can_be_priced(sale, album) } { succeeds or fails TooLarge }
+
   copies = tally(album, sales)
   tables = album.rate_tables.sorted_by(each => each.from)
   accounts = album.editions.map(edition => account_of(album, edition, tables, copies))
+  prove every i, account in accounts { account.settles(album, album.editions[i], sales) }
+  prove every i, account in accounts {
+    account.batches.sum(batch => batch.copies) == copies_of(sales, account.edition)
+  } by {
+    counts_each_copy_once(account, album, album.editions[i], sales)
+  }
 
   // Any total in a report is at most one of these, so the reports can add without checking.
   batches = accounts.flat_map(account => account.batches)
@@ -53,13 +82,72 @@ pub fn Ledger.settle(album: Album, sales: [Sale]) -> Ledger {
   Ledger { title: album.title, artist: album.artist, accounts }
 }
 
+// Whether this has a batch for each rate table under which the edition was sold, oldest first, with
+// just those sales' copies, and priced as the album says.
+spec fn Account.settles(self, album: Album, edition: Edition, sales: [Sale]) -> Bool {
+  @edition == edition.name
+    and is_oldest_first(@batches)
+    and (every batch in @batches {
+      batch.is_priced_for(album, edition)
+        and batch.copies == copies_under(sales, album, @edition, batch.rates)
+        and any sale in sales { falls_under(sale, album, @edition, batch.rates) }
+    })
+    and every sale in sales {
+      if sale.edition == @edition {
+        any batch in @batches { falls_under(sale, album, @edition, batch.rates) }
+      }
+    }
+}
+
+spec fn is_oldest_first(batches: [Batch]) -> Bool {
+  every j in 0..batches.size {
+    every i in 0..j { batches[i].rates.from < batches[j].rates.from }
+  }
+}
+
+spec fn falls_under(sale: Sale, album: Album, edition: Text, in_force: RateTable) -> Bool {
+  sale.edition == edition and in_force.is_in_force(album.rate_tables, sale.date)
+}
+
+spec fn copies_under(sales: [Sale], album: Album, edition: Text, in_force: RateTable) -> Int {
+  sales.sum(sale => if falls_under(sale, album, edition, in_force) { sale.copies } else { 0 })
+}
+
+spec fn copies_of(sales: [Sale], edition: Text) -> Int {
+  sales.sum(sale => if sale.edition == edition { sale.copies } else { 0 })
+}
+
+spec fn can_be_priced(sale: Sale, album: Album) -> Bool {
+  album.editions.any(edition => edition.name == sale.edition)
+    and album.rate_tables.any(each => each.from <= sale.date)
+}
+
+// Whether `copies` has the right count for each edition and rate table that has a sale.
+spec fn is_tally_of(copies: Tally, album: Album, sales: [Sale]) -> Bool {
+  (every edition: Text {
+    every each in album.rate_tables {
+      (copies.get((edition, each.from)) else 0) == copies_under(sales, album, edition, each)
+        and copies.has((edition, each.from))
+          == any sale in sales { falls_under(sale, album, edition, each) }
+    }
+  })
+    and every sale in sales {
+      can_be_priced(sale, album)
+        and any each in album.rate_tables { each.is_in_force(album.rate_tables, sale.date) }
+    }
+}
+
 // Copies are added up before they're priced, so how the sales are split into rows changes nothing.
 fn tally(album: Album, sales: [Sale]) -> Tally {
   claim if succeeds { result.values().sum() == sales.sum(sale => sale.copies) }
+  claim if succeeds { is_tally_of(result, album, sales) }
+  claim if every sale in sales { can_be_priced(sale, album) } { succeeds or fails TooLarge }
 
   editions = Set.of(album.editions.map(edition => edition.name))
   var copies = Tally()
-  for sale in sales {
+  for at, sale in sales {
+    invariant is_tally_of(copies, album, sales[..at])
+
     if not editions.has(sale.edition) { fail SaleProblem.unknown_edition(sale.edition) }
     in_force =
       rates.table_on(album.rate_tables, sale.date) else fail SaleProblem.no_rates(sale.date)
@@ -71,6 +159,30 @@ fn tally(album: Album, sales: [Sale]) -> Tally {
 }
 
 fn account_of(album: Album, edition: Edition, tables: [RateTable], copies: Tally) -> Account {
+  proved require every j in 0..tables.size {
+    every i in 0..j { tables[i].from < tables[j].from }
+  }
+
+  claim if succeeds {
+    result.edition == edition.name and is_oldest_first(result.batches)
+  }
+
+  claim if succeeds {
+    every batch in result.batches {
+      tables.has(batch.rates)
+        and copies.get((edition.name, batch.rates.from)) == batch.copies
+        and batch.is_priced_for(album, edition)
+    }
+  }
+
+  claim if succeeds {
+    every each in tables {
+      if copies.has((edition.name, each.from)) {
+        any batch in result.batches { batch.rates == each }
+      }
+    }
+  }
+
   var batches = List<Batch>()
   for each in tables {
     count = copies.get((edition.name, each.from)) else continue
