@@ -11,7 +11,11 @@ pub data Line { rates: RateTable, copies: Count, payment: Payment }
 // What one publisher is owed for one edition.
 pub data Statement { publisher: Name, edition: Name, lines: List<Line> }
 
-pub fn Statement.total(self) -> Amount { @lines.sum(line => line.payment.paid) }
+pub fn Statement.total(self) -> Amount {
+  claim result.units == @lines.sum(line => line.payment.paid.units)
+
+  @lines.sum(line => line.payment.paid)
+}
 
 // Returns a statement for each publisher with a share in an edition that has sales, in the order
 // that they first appear on it. A publisher whose shares were cut to nothing still gets one.
@@ -24,6 +28,21 @@ pub fn for_edition(account: Account) -> List<Statement> {
   claim result.sum(statement => statement.lines.sum(line => line.payment.paid.units))
     == account.batches.sum(batch => batch.label_cost.units + batch.artist_charge.units)
 
+  // A publisher with a payment has just one statement, which has all of its payments, in order.
+  claim result.all_distinct(statement => statement.publisher)
+  claim every batch in account.batches {
+    every payment in batch.payments {
+      any statement in result { statement.publisher == payment.credit.publisher }
+    }
+  }
+
+  claim every statement in result {
+    statement.edition == account.edition
+      and statement.lines.size > 0
+      and statement.lines
+        == every_line(account).filter(line => line.payment.credit.publisher == statement.publisher)
+  }
+
   all_lines = lines_of(account)
   by_publisher = all_lines.group_by(line => line.payment.credit.publisher)
   proof sum_by_groups(
@@ -35,7 +54,22 @@ pub fn for_edition(account: Account) -> List<Statement> {
   by_publisher.map((publisher, lines) => Statement { publisher, edition: account.edition, lines })
 }
 
+spec fn every_line(account: Account) -> [Line] {
+  account.batches.flat_map(batch => batch.payments.map(payment => Line {
+    rates: batch.rates,
+    copies: batch.copies,
+    payment,
+  }))
+}
+
 fn lines_of(account: Account) -> List<Line> {
+  claim result == every_line(account)
+  claim every batch in account.batches {
+    every payment in batch.payments {
+      any line in result { line.payment == payment }
+    }
+  }
+
   claim result.sum(line => line.payment.paid.units)
     == account.batches.sum(batch => batch.label_cost.units + batch.artist_charge.units)
 
