@@ -1,5 +1,7 @@
 // What each cover song cost the artist. A cover is a track in which the artist controls no share.
-import ./batch { Batch }
+part lemmas/covers
+
+import ./batch { Batch, Payment }
 import ./entries { Name }
 import ./money { Amount }
 
@@ -26,13 +28,59 @@ pub fn costs(batches: [Batch]) -> List<CoverCost> {
 
 // Each cent that a cover takes of the cap is a cent that the artist loses, until the album fits.
 fn costs_in(batch: Batch) -> List<CoverCost> {
-  covers = batch.payments
-    .group_by(payment => payment.credit.track)
-    .values()
+  claim result.all_distinct(cover => cover.track)
+  claim every cover in result { is_cover(batch, cover.track) }
+  claim every payment in batch.payments {
+    if is_cover(batch, payment.credit.track) {
+      any cover in result { cover.track == payment.credit.track }
+    }
+  }
+
+  claim every cover in result { cover.paid.units == paid_for(batch, cover.track) }
+  claim every cover in result {
+    cover.saved_if_dropped.units == saved_without(batch, cover.track)
+  }
+
+  claim every cover in result { cover.cost <= cover.saved_if_dropped }
+  claim result.sum(cover => cover.cost.units) == saved_without_covers(batch)
+
+  by_track = batch.payments.group_by(payment => payment.credit.track)
+  covers = by_track.values()
     .filter(payments => payments.all(payment => payment.credit.standing == :outside))
   paid: List<Amount> = covers.map(payments => payments.sum(payment => payment.paid))
   taken: List<Amount> =
     covers.map(payments => payments.sum(payment => payment.paid - payment.due_above_cap()))
+
+  prove every track, payments in by_track {
+    payments[0].credit.track == track and is_one_track(batch, payments)
+  }
+
+  prove every payments in covers { is_one_track(batch, payments) }
+  prove covers.all_distinct(payments => payments[0].credit.track)
+  prove every i, payments in covers {
+    paid[i].units == paid_for(batch, payments[0].credit.track)
+      and taken[i].units == taken_by(batch, payments[0].credit.track)
+  } by {
+    track_adds_up(batch, payments)
+  }
+
+  prove every i, payments in covers {
+    taken[i].units == payments.sum(payment => room_taken(payment))
+  }
+
+  prove taken.sum(each => each.units)
+    == covers.sum(payments => payments.sum(payment => room_taken(payment)))
+  prove taken.sum(each => each.units) == taken_by_covers(batch) by {
+    covers_add_up(batch, by_track)
+  }
+
+  proof covers_save(batch)
+  prove every payments in covers {
+    saved_without(batch, payments[0].credit.track)
+      == min(loss_of(batch), taken_by(batch, payments[0].credit.track))
+  } by {
+    track_saves(batch, payments[0].credit.track)
+  }
 
   loss = batch.artist_loss()
   parts = money.ration(loss, taken) catch _ { panic("a batch's outside payments fit in an Amount") }
@@ -42,4 +90,46 @@ fn costs_in(batch: Batch) -> List<CoverCost> {
     cost: parts[i],
     saved_if_dropped: min(loss, taken[i]),
   })
+}
+
+spec fn is_cover(batch: Batch, track: Text) -> Bool {
+  (any payment in batch.payments { payment.credit.track == track })
+    and every payment in batch.payments {
+      if payment.credit.track == track { payment.credit.standing == :outside }
+    }
+}
+
+spec fn paid_for(batch: Batch, track: Text) -> Int {
+  batch.payments.sum(payment => if payment.credit.track == track { payment.paid.units } else { 0 })
+}
+
+// The cents that a payment counts against the contract's cap.
+spec fn room_taken(payment: Payment) -> Int {
+  if payment.credit.above_cap { 0 } else { payment.due.units }
+}
+
+spec fn loss_of(batch: Batch) -> Int {
+  max(batch.payments.sum(payment => room_taken(payment)) - batch.contract_cap.units, 0)
+}
+
+// How much less would go over the cap if this track were left off.
+spec fn saved_without(batch: Batch, track: Text) -> Int {
+  rest = batch.payments.sum(payment => if payment.credit.track == track {
+    0
+  } else {
+    room_taken(payment)
+  })
+
+  loss_of(batch) - max(rest - batch.contract_cap.units, 0)
+}
+
+// How much less would go over the cap if every cover were left off.
+spec fn saved_without_covers(batch: Batch) -> Int {
+  rest = batch.payments.sum(payment => if is_cover(batch, payment.credit.track) {
+    0
+  } else {
+    room_taken(payment)
+  })
+
+  loss_of(batch) - max(rest - batch.contract_cap.units, 0)
 }
