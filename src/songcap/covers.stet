@@ -17,13 +17,73 @@ pub data CoverCost {
 
 // Returns each cover's figures over these batches, in the order that the covers first appear.
 pub fn costs(batches: [Batch]) -> List<CoverCost> {
-  all = batches.flat_map(batch => costs_in(batch))
-  all.group_by(cover => cover.track).map((track, parts) => CoverCost {
+  // Every cover is listed once, and no other track is.
+  claim result.all_distinct(cover => cover.track)
+  claim lists_covers(result, batches)
+
+  // The figures are what leaving covers off would save, and none is blamed for more than that.
+  claim every cover in result {
+    cover.paid.units == total_paid(batches, cover.track)
+      and cover.saved_if_dropped.units == total_saved(batches, cover.track)
+      and cover.cost <= cover.saved_if_dropped
+  }
+
+  claim result.sum(cover => cover.cost.units) == batches.sum(batch => saved_without_covers(batch))
+
+  all = costs_in_each(batches)
+  by_track = all.group_by(cover => cover.track)
+  proof sum_by_groups(all, cover => cover.track, by_track, cover => cover.cost.units)
+  prove every track, parts in by_track {
+    parts.sum(part => part.paid.units) == listed_paid(all, track)
+      and parts.sum(part => part.saved_if_dropped.units) == listed_saved(all, track)
+  } by {
+    parts_add_up(all, track, parts)
+  }
+
+  by_track.map((track, parts) => combined(track, parts))
+}
+
+fn combined(track: Name, parts: [CoverCost]) -> CoverCost {
+  claim result.track == track
+  claim result.paid.units == parts.sum(part => part.paid.units)
+  claim result.cost.units == parts.sum(part => part.cost.units)
+  claim result.saved_if_dropped.units == parts.sum(part => part.saved_if_dropped.units)
+  claim if every part in parts { part.cost <= part.saved_if_dropped } {
+    result.cost <= result.saved_if_dropped
+  }
+
+  CoverCost {
     track,
     paid: parts.sum(part => part.paid),
     cost: parts.sum(part => part.cost),
     saved_if_dropped: parts.sum(part => part.saved_if_dropped),
-  })
+  }
+}
+
+// A cover appears once for each batch that has it.
+fn costs_in_each(batches: [Batch]) -> List<CoverCost> {
+  claim lists_covers(result, batches) and adds_up(result, batches)
+  claim every cover in result { cover.cost <= cover.saved_if_dropped }
+  claim result.sum(cover => cover.cost.units) == batches.sum(batch => saved_without_covers(batch))
+
+  var all = List<CoverCost>()
+  for at, batch in batches {
+    invariant lists_covers(all, batches[..at])
+    invariant adds_up(all, batches[..at])
+
+    found = costs_in(batch)
+    prove every track: Text {
+      listed_paid(found, track) == (if is_cover(batch, track) { paid_for(batch, track) } else { 0 })
+        and listed_saved(found, track)
+          == (if is_cover(batch, track) { saved_without(batch, track) } else { 0 })
+    } by {
+      listed_once(found, track)
+    }
+
+    all.append(found)
+  }
+
+  all
 }
 
 // Each cent that a cover takes of the cap is a cent that the artist loses, until the album fits.
@@ -97,6 +157,21 @@ spec fn is_cover(batch: Batch, track: Text) -> Bool {
     and every payment in batch.payments {
       if payment.credit.track == track { payment.credit.standing == :outside }
     }
+}
+
+spec fn lists_covers(listed: [CoverCost], batches: [Batch]) -> Bool {
+  every track: Text {
+    (any cover in listed { cover.track == track })
+      == any batch in batches { is_cover(batch, track) }
+  }
+}
+
+spec fn total_paid(batches: [Batch], track: Text) -> Int {
+  batches.sum(batch => if is_cover(batch, track) { paid_for(batch, track) } else { 0 })
+}
+
+spec fn total_saved(batches: [Batch], track: Text) -> Int {
+  batches.sum(batch => if is_cover(batch, track) { saved_without(batch, track) } else { 0 })
 }
 
 spec fn paid_for(batch: Batch, track: Text) -> Int {

@@ -71,3 +71,40 @@ proof fn covers_save(batch: Batch) {
   claim saved_without_covers(batch) == min(loss_of(batch), taken_by_covers(batch))
   claim loss_of(batch) == max(batch.payments.sum(payment => payment.due.units) - batch.cap.units, 0)
 }
+
+spec fn listed_paid(listed: [CoverCost], track: Text) -> Int {
+  listed.sum(cover => if cover.track == track { cover.paid.units } else { 0 })
+}
+
+spec fn listed_saved(listed: [CoverCost], track: Text) -> Int {
+  listed.sum(cover => if cover.track == track { cover.saved_if_dropped.units } else { 0 })
+}
+
+spec fn adds_up(listed: [CoverCost], batches: [Batch]) -> Bool {
+  every track: Text {
+    listed_paid(listed, track) == total_paid(batches, track)
+      and listed_saved(listed, track) == total_saved(batches, track)
+  }
+}
+
+proof fn listed_once(listed: [CoverCost], track: Text) {
+  require listed.all_distinct(cover => cover.track)
+  claim every cover in listed {
+    if cover.track == track {
+      listed_paid(listed, track) == cover.paid.units
+        and listed_saved(listed, track) == cover.saved_if_dropped.units
+    }
+  }
+
+  claim if every cover in listed { cover.track != track } {
+    listed_paid(listed, track) == 0 and listed_saved(listed, track) == 0
+  }
+
+  if listed.size > 0 { listed_once(listed[..listed.size - 1], track) }
+}
+
+proof fn parts_add_up(listed: [CoverCost], track: Text, parts: [CoverCost]) {
+  require identical(parts, listed.filter(cover => cover.track == track))
+  claim parts.sum(part => part.paid.units) == listed_paid(listed, track)
+  claim parts.sum(part => part.saved_if_dropped.units) == listed_saved(listed, track)
+}
