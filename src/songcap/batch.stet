@@ -66,6 +66,9 @@ pub fn Batch.settle(album: Album, edition: Edition, rates: RateTable, copies: Co
     payments.push(Payment { credit, price, due: price.amount(copies, credit.share), paid: 0 })
   }
 
+  // Every total of a batch's payments is at most this one, so they can be added without checking.
+  _ = money.total(payments.map(payment => payment.due))
+
   limit = money.total([contract_cap, money.total(payments.map(payment => payment.due_above_cap()))])
   fit = cap.fit(limit, payments.map(payment => payment.demand()))
   for i in 0..payments.size { payments[i].paid = fit.paid[i] }

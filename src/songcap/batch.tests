@@ -1,4 +1,4 @@
-import ./entries { AlbumEntry }
+import ./entries { AlbumEntry, Exception }
 import ./samples { date, small_album }
 
 // Settles 1,000 copies of the sample's CD under its second table, after a change to its entries.
@@ -44,4 +44,18 @@ test "the artist's long song earns by the minute only if the contract says so" {
 
 test "a cap that can't be held is refused" {
   expect settled(entry => entry.contract.cap_songs = Int.max_value()) fails TooLarge {}
+}
+
+// The artist's dues fit in 64 bits, and so do the outside writers', but not both together.
+fn huge_loss() -> Amount {
+  var entry = small_album()
+  entry.contract.controlled_percent = 100_000_000
+  entry.contract.cap_songs = 0
+  entry.exceptions = [Exception { track: "Cover", percent: 100_000_000 }]
+  album = Album.new(entry)
+  Batch.settle(album, album.editions[0], album.rate_tables[0], 500_000_000_000).artist_loss()
+}
+
+test "a batch is refused if the artist's loss can't be held" {
+  expect huge_loss() fails TooLarge {}
 }
