@@ -1,0 +1,89 @@
+// Reads the reports on generated albums back, and compares their rows with the library's figures.
+// Those are checked by ../model.tests, and the layout by the samples in test/expected/.
+import ../album { Album }
+import ../batch { Batch, Payment }
+import ../covers
+import ../ledger { Ledger }
+import ../sketches { AlbumSketch, SaleSketch }
+import ../statements
+import ./cover_costs
+import ./publishers
+import ./summary
+
+fn settled(sketch: AlbumSketch, sold: [SaleSketch]) -> Ledger {
+  Ledger.settle(Album.new(sketch.entry()), sold.map(each => each.sale()))
+}
+
+// Returns a report's lines, without commas or padding.
+fn plain_lines(report: Str) -> List<Text> {
+  report.replace(",", "").lines().map(line => line.words().list().join(" "))
+}
+
+// Returns the first `labels` cells and the last three of each row that's about a track. A generated
+// title is a number.
+fn track_rows(lines: [Text], labels: Size) -> List<Text> {
+  lines
+    .map(line => line.words().list())
+    .filter(cells => cells.size > 0 and cells[0].to_int() is not none)
+    .map(cells => cells.first_items(labels).join(" ") + " " + cells.last_items(3).join(" "))
+}
+
+fn payment_row(payment: Payment) -> Text {
+  "{payment.credit.track} {payment.credit.writer} "
+    + "{payment.due} {payment.due - payment.paid} {payment.paid}"
+}
+
+fn totals_row(name: Str, batches: [Batch]) -> Text {
+  label = batches.sum(batch => batch.label_cost)
+  charge = batches.sum(batch => batch.artist_charge)
+  due = batches.sum(batch => batch.payments.sum(payment => payment.due))
+  "{name} {label + charge} {label} {charge} {due - label - charge}"
+}
+
+test "the summary prints each payment, and totals that balance" (
+  sketch: AlbumSketch,
+  sold: List<SaleSketch>,
+) {
+  ledger = settled(sketch, sold)
+  batches = ledger.accounts.flat_map(account => account.batches)
+  lines = plain_lines(summary.text(ledger))
+
+  expect track_rows(lines, 2) == batches.flat_map(batch => batch.payments.map(payment_row))
+  expect lines.filter(line => line.starts_with("The label")) == batches.map(
+    batch => "The label bears {batch.label_cost} and the artist is charged {batch.artist_charge}."
+  )
+
+  var totals = ledger.accounts.map(account => totals_row(account.edition, account.batches))
+  totals.push(totals_row("Total", batches))
+  expect lines.last_items(totals.size) == totals
+}
+
+test "the statements print each payment under its publisher, and its total" (
+  sketch: AlbumSketch,
+  first: SaleSketch,
+  others: List<SaleSketch>,
+) {
+  ledger = settled(sketch, [first] + others)
+  all = ledger.accounts.flat_map(account => statements.for_edition(account))
+  pages = publishers.text(ledger, all).split_text("\n\n").map(page => plain_lines(page))
+
+  expect pages.size == all.size
+  for at, statement in all {
+    expect pages[at][0] == "Statement for {statement.publisher}"
+    expect pages[at][1] == "Generated ({statement.edition}) by Anyone"
+    expect track_rows(pages[at], 2) == statement.lines.map(line => payment_row(line.payment))
+    expect pages[at].last() == "Total payable: ${statement.total()}"
+  }
+}
+
+test "the covers' report prints each edition's covers, and then the album's" (
+  sketch: AlbumSketch,
+  sold: List<SaleSketch>,
+) {
+  ledger = settled(sketch, sold)
+  expected = ledger.accounts.flat_map(account => covers.costs(account.batches))
+    + covers.costs(ledger.accounts.flat_map(account => account.batches))
+
+  expect track_rows(plain_lines(cover_costs.text(ledger)), 1)
+    == expected.map(cover => "{cover.track} {cover.paid} {cover.cost} {cover.saved_if_dropped}")
+}
