@@ -85,10 +85,20 @@ test "a mistake is reported with its file, and no report is printed" {
     expect run_command("summary album.json bad.csv")
       == refused("bad.csv: copies: can't be negative, on line 4")
 
+    write_file("tape.csv", sales_csv.replace("Single", "Tape"))
+    expect run_command("summary album.json tape.csv")
+      == refused(`tape.csv: the album has no edition "Tape"`)
+
+    write_file("early.csv", sales_csv.replace("2025-11-30", "2024-12-31"))
+    expect run_command("summary album.json early.csv")
+      == refused("early.csv: no rate table is in force on 2024-12-31")
+
     write_file("huge.csv", sales_csv.replace("8000", "9000000000000000"))
     expect run_command("summary album.json huge.csv")
       == refused("the amounts are too large to work out")
 
+    expect run_command("summary lost.json sales.csv")
+      == refused("lost.json: no such file or folder")
     expect run_command("summary album.json lost.csv") == refused("lost.csv: no such file or folder")
     expect run_command("summary album.json").exit_code == 2
   })

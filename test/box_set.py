@@ -4,6 +4,7 @@ the three reports agree with each other and with totals that are worked out here
 import json
 import os
 import re
+import signal
 import subprocess
 
 TRACKS, EDITIONS, PUBLISHERS, SALES = 2000, 50, 200, 500_000
@@ -59,3 +60,13 @@ assert sum(amounts("\n".join(totals))) == label + charge
 
 by_covers = copies * sum(min(max(outside + own - cap, 0), TRACKS // 2 * 10) for cap in caps)
 assert amounts(re.search("All editions: .*", run("covers"))[0]) == [cut + charge, by_covers]
+
+# A report that's cut short must not look finished. This one is far larger than a pipe holds.
+arguments = [os.environ["PROGRAM"], "statements", "album.json", "sales.csv"]
+with subprocess.Popen(arguments, stdout=subprocess.PIPE) as unread:
+    unread.stdout.close()
+    assert unread.wait(timeout=120) == -signal.SIGPIPE  # A shell shows this as 141.
+
+with open("/dev/full", "w") as full_disk:
+    lost = subprocess.run(arguments, stdout=full_disk, stderr=subprocess.PIPE, timeout=120)
+    assert lost.returncode == 3 and lost.stderr.startswith(b"songcap: output was lost: ")
