@@ -69,7 +69,6 @@ fn costs_in_each(batches: [Batch]) -> List<CoverCost> {
   var all = List<CoverCost>()
   for at, batch in batches {
     invariant lists_covers(all, batches[..at])
-    invariant adds_up(all, batches[..at])
 
     found = costs_in(batch)
     prove every track: Text {
@@ -111,6 +110,7 @@ fn costs_in(batch: Batch) -> List<CoverCost> {
   taken: List<Amount> =
     covers.map(payments => payments.sum(payment => payment.paid - payment.due_above_cap()))
 
+  // Each group is one whole track, so `taken` is the room that leaving it off would free.
   prove every track, payments in by_track {
     payments[0].credit.track == track and is_one_track(batch, payments)
   }

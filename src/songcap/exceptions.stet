@@ -30,13 +30,12 @@ pub fn apply(exceptions: [Exception], take editions: List<Edition>) -> List<Edit
   }
 
   for index, exception in exceptions {
-    invariant editions.size == entered.size
+    // The earlier exceptions are done. The inner loops add this one, a credit at a time.
     invariant every i, each in editions { is_negotiated(each, entered[i], exceptions[..index]) }
 
     number = index + 1
     var matched = Set<Text>()
     for at, edit edition in editions {
-      invariant editions.size == entered.size
       invariant every i in 0..at { is_negotiated(editions[i], entered[i], exceptions[..number]) }
       invariant every i in at..editions.size {
         is_negotiated(editions[i], entered[i], exceptions[..index])

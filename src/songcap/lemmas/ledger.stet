@@ -5,16 +5,6 @@ proof fn counts_each_copy_once(account: Account, album: Album, edition: Edition,
   require account.settles(album, edition, sales)
   claim account.batches.sum(batch => batch.copies) == copies_of(sales, account.edition)
 
-  prove every sale in sales {
-    account.batches.sum(batch => if falls_under(sale, album, account.edition, batch.rates) {
-      sale.copies
-    } else {
-      0
-    }) == if sale.edition == account.edition { sale.copies } else { 0 }
-  } by {
-    is_in_one_batch(sale, album, account.edition, account.batches)
-  }
-
   sum_by_rows_or_columns(
     account.batches,
     sales,
@@ -26,22 +16,4 @@ proof fn counts_each_copy_once(account: Account, album: Album, edition: Edition,
     batch => batch.copies,
     sale => if sale.edition == account.edition { sale.copies } else { 0 },
   )
-}
-
-proof fn is_in_one_batch(sale: Sale, album: Album, edition: Text, batches: [Batch]) {
-  require is_oldest_first(batches)
-  claim batches.sum(batch => if falls_under(sale, album, edition, batch.rates) {
-    sale.copies
-  } else {
-    0
-  })
-    == if (any batch in batches { falls_under(sale, album, edition, batch.rates) }) {
-      sale.copies
-    } else {
-      0
-    }
-
-  if batches.size > 0 {
-    is_in_one_batch(sale, album, edition, batches[..batches.size - 1])
-  }
 }
