@@ -155,6 +155,9 @@ pub fn Batch.artist_loss(self) -> Amount {
 }
 
 pub fn Payment.due_above_cap(self) -> Amount {
+  // Batch's claim about its cap calls this, so a slip here would otherwise change that too.
+  claim result.units == if @credit.above_cap { @due.units } else { 0 }
+
   if @credit.above_cap { @due } else { 0 }
 }
 
