@@ -12,6 +12,8 @@ SPEC.md leaves these open. Each has the answer that the program gives today.
    whole charge is reported, and carrying it forward is left to the artist's account.
 4. **Who bears rounding?** Each share and the cap are rounded to the cent before they're compared. So
    on an album that sits exactly at its cap, the artist can lose a few cents to rounding.
+5. **Is `"editions": []` in an exception a mistake?** It's read as if the field were left out, so the
+   exception applies on every edition. If a clerk could mean "none yet" by it, it should be refused.
 
 ## Rules that must always hold
 1. An outside writer is paid their full rate, whatever the cap is.
@@ -41,5 +43,6 @@ SPEC.md leaves these open. Each has the answer that the program gives today.
 - A song in the public domain is entered with a stand-in writer and an exception with a `rate` of 0.
 - A sale that's dated before every rate table is refused, and so is an unknown field in the album.
   Other columns in the sales are ignored.
+- The latest rate table has no end, so a sale far in the future is priced by it.
 - A publisher whose shares were cut to nothing still gets a statement. An edition with no sales has
   none, and `--publisher` with a name that has no statement is refused.

@@ -65,21 +65,60 @@ It reads no files itself. In a module in src/:
 the covers' figures, and reports/ turns results into text. `cap.fit` is the cap's rule by itself.
 
 ## What's proved
-A *batch* is an edition's copies under one rate table. For every batch that's settled:
+The proofs start at the records that `Album.new` and `Ledger.settle` are given, and stop at the
+figures that the reports are given. They cover all entries that are accepted.
+
+**The entries**
+- Each edition has just its tracks' shares, in order, with the lengths, writers, publishers and
+  percents that the clerk entered. A share is controlled only if its writer is, and each track's
+  shares add up to 100.
+- An exception gives its terms to every share that it names, and to no other. It changes nothing
+  but their rate and whether they're above the cap.
+
+**The sales.** A *batch* is an edition's copies under one rate table.
+- Every copy sold is in just one batch: its edition's, under the table in force on its date.
+- An edition's batches are oldest first, and each has at least one row of sales.
+
+**Each batch**
 - An outside writer is paid copies × share × their statutory or negotiated rate, to the nearest cent,
   whatever the contract says. So a co-written song is reduced only in its artist-controlled share.
+- The artist's shares are due the contract's rate or their negotiated one, and the cap is the size
+  that's described above. It's raised by just what the shares above it are due, and they get that.
 - No payment is negative, or more than the share is due.
 - Writer payments equal the label's cost plus the charge to the artist, to the cent.
 - The label's cost is the cap or all that's due, whichever is less. The artist loses exactly what goes
   over the cap, and isn't charged while a share of theirs under the cap is still paid.
-- `cap.fit` keeps each squeezed share within a cent of its exact proportion.
+- Each squeezed share is within a cent of its exact proportion of the room that's left.
 
-The payments on an edition's statements add up to the label's cost plus the charge, and each
-statement has only its own publisher's.
+**The statements**
+- A publisher with a payment on an edition has just one statement for it, which has all of that
+  publisher's payments and nobody else's.
+- An edition's statements add up to the label's cost plus the charge.
+
+**The covers**
+- Every track that was sold with no controlled share is listed once, with what its writers were paid,
+  and no other track is.
+- "Saved if dropped" is how much less would have gone over the cap without that cover.
+- The covers' costs add up to how much less would have gone over it with no covers at all, and none
+  is more than its own "saved if dropped".
 
 ## What's only tested
-Reading and refusing the entries, gathering an edition's shares and matching exceptions to them,
-putting each sale in the right batch, the size of the cap and of the artist's own rate, the covers'
-figures, and the printed text. The arithmetic is compared with a plain model on generated albums. A
-script runs each command on 50 editions of 2,000 tracks, with 500,000 rows of sales, which takes
-under a second each. Amounts too large for 64 bits are refused at run time.
+- Reading the JSON and the CSV, choosing statements by `--publisher`, the printed text and the exit
+  codes.
+- That valid entries are accepted. Sales of a known edition, on a date that has a rate table, are
+  proved to be refused only as too large, but not that their amounts really are.
+- Refusing an exception that matches nothing or repeats a share's rate, an edition with no tracks,
+  and a writer who's listed twice on a track.
+- Which squeezed shares get the odd cents, how the covers' cost is divided among them, and the order
+  of the statements and of the covers.
+
+Whole settlements are compared, to the cent, with a plain model on generated albums. Those have
+several editions, writers, publishers and rate tables, fractional shares and rates, and every kind of
+exception. The reports on such albums, without exceptions, are read back and compared with their
+figures. A script runs each command on 50 editions of 2,000 tracks, with 500,000 rows of sales, which
+takes under a second each.
+
+## What's checked at run time
+Each entered value is checked as it's read, such as that a rate or a count isn't negative. Settling
+refuses amounts that are too large for 64 bits. Nothing is proved never to panic: `covers.costs`
+would, for instance, on batches from several ledgers whose sum is that large.
