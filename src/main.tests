@@ -103,3 +103,12 @@ test "a mistake is reported with its file, and no report is printed" {
     expect run_command("summary album.json").exit_code == 2
   })
 }
+
+test "an exception with an empty list of editions doesn't lower a writer's rate on all of them" {
+  with_sample(() => {
+    write_file("bad.json", album_json.replace(`"editions": ["CD"]`, `"editions": []`))
+    expect run_command("statements bad.json sales.csv") == refused(
+      `bad.json: "exceptions[0].editions": can't be empty: leave it out to mean every edition`
+    )
+  })
+}
