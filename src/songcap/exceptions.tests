@@ -1,3 +1,4 @@
+import json
 import ./album { Album }
 import ./batch { Batch }
 import ./money { Amount }
@@ -89,4 +90,48 @@ test "an exception that matches nothing is refused" {
 test "a share can't have two rates" {
   expect refusal([Exception { writer: "Bo", percent: 75 }, Exception { track: "Duet", rate: 0.05 }])
     == `exception 2 gives "Bo" a second rate on "Duet"`
+}
+
+// How a field that picks shares may be written in the album's file.
+type Written = left_out | named | blank(Blank)
+
+table Blank  | text: Str {
+  null       | "null"
+  empty_text | `""`
+  empty_list | "[]"
+}
+
+fn Written.field(self, name: Str, value: Str) -> Text {
+  match self {
+    :left_out => ""
+    :named => "\"{name}\": {value}, "
+    :blank(blank) => "\"{name}\": {blank.text}, "
+  }
+}
+
+test "an exception only reaches every track, writer or edition if that field is left out" (
+  track: Written,
+  writer: Written,
+  editions: Written,
+) {
+  fields = track.field("track", `"Duet"`)
+    + writer.field("writer", `"Bo"`)
+    + editions.field("editions", `["CD"]`)
+  file = json.encode(small_album())
+    .replace(`"exceptions":[]`, `"exceptions":[{` + fields + `"percent": 75}]`)
+
+  all = [track, writer, editions]
+  if all.any(field => field is :blank(_)) or all.all(field => field is :left_out) {
+    expect Album.from_json(file) fails json.Error { .. }
+    return
+  }
+
+  for edition in Album.from_json(file).editions {
+    for credit in edition.credits {
+      is_named = (track is :left_out or credit.track == "Duet")
+        and (writer is :left_out or credit.writer == "Bo")
+        and (editions is :left_out or edition.name == "CD")
+      expect (credit.deal is not none) == is_named
+    }
+  }
 }
