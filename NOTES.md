@@ -12,8 +12,6 @@ SPEC.md leaves these open. Each has the answer that the program gives today.
    whole charge is reported, and carrying it forward is left to the artist's account.
 4. **Who bears rounding?** Each share and the cap are rounded to the cent before they're compared. So
    on an album that sits exactly at its cap, the artist can lose a few cents to rounding.
-5. **Is `"editions": []` in an exception a mistake?** It's read as if the field were left out, so the
-   exception applies on every edition. If a clerk could mean "none yet" by it, it should be refused.
 
 ## Rules that must always hold
 1. An outside writer is paid their full rate, whatever the cap is.
@@ -36,7 +34,8 @@ SPEC.md leaves these open. Each has the answer that the program gives today.
 - The artist's loss is measured from their contract rate, and not from the statutory rate.
 - A negotiated rate for the artist's share can still be squeezed, unless it's also `above_cap`.
 - An exception is refused if it matches no share, or none on an edition that it names, or if it gives
-  a share a second rate.
+  a share a second rate. So is one with `"editions": []` or a null: a field that doesn't apply is
+  left out.
 - Names match exactly, including case. A writer has one publisher on an album, and a track appears at
   most once on an edition.
 - Shares add up to exactly 100, so thirds are 33.3333, 33.3333 and 33.3334.

@@ -48,12 +48,15 @@ pub data Share { writer: Name, percent: SharePercent }
 // `tracks` are titles. `cap_songs` replaces the contract's, as for a deluxe edition or a single.
 pub data EditionEntry { name: Name, tracks: List<Name>, cap_songs: Count? = none }
 
+pub type EditionNames = List<Name>
+  where it.size > 0, "can't be empty: leave it out to mean every edition"
+
 // Negotiated terms for every share that matches all of `track`, `writer` and `editions` that are
 // given.
 pub data Exception {
   track: Name? = none,
   writer: Name? = none,
-  editions: List<Name> = [],
+  editions: EditionNames? = none,
   // A percent of the full statutory rate on the day of the sale.
   percent: Percent? = none,
   // A fixed rate for each copy.
@@ -61,10 +64,14 @@ pub data Exception {
   // The label pays these shares in full, by raising the cap by what they're due.
   above_cap: Bool = false,
 }
-  where track is not none or writer is not none or editions.size > 0,
+  where track is not none or writer is not none or editions is not none,
     "needs a track, a writer or editions",
     percent is none or rate is none, "can't have both a percent and a rate",
     percent is not none or rate is not none or above_cap, "needs a percent, a rate or above_cap"
+
+// A null may be a name that's still to be filled in, and reading it as "all" would change other
+// writers' pay.
+pub Exception is Json { null_is_none = false }
 
 fn is_name(text: Str) -> Bool {
   not text.is_empty()

@@ -41,7 +41,7 @@ pub fn apply(exceptions: [Exception], take editions: List<Edition>) -> List<Edit
         is_negotiated(editions[i], entered[i], exceptions[..index])
       }
 
-      if not exception.editions.is_empty() and not exception.editions.has(edition.name) { continue }
+      if exception.editions is some(listed) and not listed.has(edition.name) { continue }
       for place, edit credit in edition.credits {
         invariant edition.credits.size == entered[at].credits.size
         invariant every j in 0..place {
@@ -58,7 +58,8 @@ pub fn apply(exceptions: [Exception], take editions: List<Edition>) -> List<Edit
       }
     }
 
-    if exception.editions.first_where(name => not matched.has(name)) is some(name) {
+    if exception.editions is some(listed)
+        and listed.first_where(name => not matched.has(name)) is some(name) {
       fail ExceptionProblem { number, reason: :not_on(name) }
     }
 
@@ -94,7 +95,7 @@ spec fn has_terms(credit: Credit, was: Credit, edition: Name, exceptions: [Excep
 }
 
 spec fn is_for(exception: Exception, edition: Name, credit: Credit) -> Bool {
-  (exception.editions.size == 0 or exception.editions.has(edition))
+  (if exception.editions is some(listed) { listed.has(edition) } else { true })
     and (exception.track else credit.track) == credit.track
     and (exception.writer else credit.writer) == credit.writer
 }

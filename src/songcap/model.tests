@@ -33,7 +33,7 @@ fn stakes_on(entry: AlbumEntry, edition: EditionEntry) -> List<Stake> {
       for exception in entry.exceptions {
         if exception.track is some(only) and only != title { continue }
         if exception.writer is some(only) and only != writer.name { continue }
-        if exception.editions.size > 0 and not exception.editions.has(edition.name) { continue }
+        if exception.editions is some(only) and not only.has(edition.name) { continue }
         named.push(exception)
       }
 
@@ -58,7 +58,8 @@ fn is_allowed(entry: AlbumEntry, exception: Exception) -> Bool {
     }
   }
 
-  matched.size > 0 and exception.editions.all(name => matched.has(name))
+  if exception.editions is some(listed) { return listed.all(name => matched.has(name)) }
+  matched.size > 0
 }
 
 fn rates_on(entry: AlbumEntry, day: time.Date) -> RateTable {

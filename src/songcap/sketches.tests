@@ -1,6 +1,8 @@
 // Turns generated values into an album's entries. Names come from small sets, so that writers,
 // editions, exceptions and sales often overlap.
-import ./entries { AlbumEntry, Contract, EditionEntry, Exception, Share, Track, Writer }
+import ./entries {
+  AlbumEntry, Contract, EditionEntry, EditionNames, Exception, Share, Track, Writer,
+}
 import ./ledger { Sale }
 import ./rates { Length, Millionths, Percentage, Rate, RateTable }
 import ./samples { date }
@@ -135,7 +137,7 @@ pub fn ExceptionSketch.exception(self, tracks: [Track]) -> Exception {
   above_cap = Exception {
     track: @song.map(at => tracks[at % tracks.size].title),
     writer: if @writer is some(person) { person.name } else { none },
-    editions: formats.map(format => format.name),
+    editions: EditionNames.of(formats.map(format => format.name)),
     above_cap: true,
   }
 
