@@ -112,3 +112,13 @@ test "an exception with an empty list of editions doesn't lower a writer's rate 
     )
   })
 }
+
+test "a publisher's payments aren't split between two spellings that print the same" {
+  with_sample(() => {
+    pasted =
+      album_json.replace(`Sorrel", "publisher": "Harbor `, `Sorrel", "publisher": "Harbor\u00a0`)
+    write_file("bad.json", pasted)
+    expect run_command("statements bad.json sales.csv --publisher 'Harbor Music'")
+      == refused(`bad.json: the publisher "Harbor Music" is spelled in two ways that look the same`)
+  })
+}
