@@ -80,3 +80,65 @@ test "an exception has to say whom it's for, and give one rate" {
     each(`{"percent": 75}`, `{"track": "A"}`, `{"track": "A", "percent": 75, "rate": 0.1}`)
   expect bad_path(`"editions"`, `"exceptions": [` + exception + `], "editions"`) == "exceptions[0]"
 }
+
+table Gap  | text: Str {
+  space    | " "
+  doubled  | "  "
+  no_break | "\u{a0}"
+  thin     | "\u{2009}"
+}
+
+table Unseen      | text: Str {
+  nothing         | ""
+  zero_width      | "\u{200b}"
+  soft_hyphen     | "\u{ad}"
+  byte_order_mark | "\u{feff}"
+}
+
+type Accent = plain | one_character | two_characters
+
+// A way to type "Léon Oak", or "Leon Oak", which is another name.
+data Spelling { accent: Accent, gap: Gap, unseen: [Unseen; 3] }
+
+fn Spelling.name(self) -> Name {
+  [first, middle, last] = @unseen
+  vowel = match @accent {
+    :plain => "e{middle.text}"
+    :one_character => "\u{e9}{middle.text}"
+    :two_characters => "e{middle.text}\u{301}"
+  }
+
+  "{first.text}L{vowel}on{@gap.text}Oak{last.text}"
+}
+
+type Named = publisher | writer | track | edition
+
+// Adds an entry with this name, which nothing else refers to. `id` tells two publishers' writers
+// apart.
+fn Named.add_to(self, edit entry: AlbumEntry, name: Name, id: Name) {
+  match self {
+    :publisher => entry.writers.push(Writer { name: id, publisher: name, controlled: false })
+    :writer => entry.writers.push(Writer { ..entry.writers[0], name })
+    :track => entry.tracks.push(Track { ..entry.tracks[0], title: name })
+    :edition => entry.editions.push(EditionEntry { ..entry.editions[0], name })
+  }
+}
+
+test "two names are only told apart if a reader could tell them apart" (
+  kind: Named,
+  one: Spelling,
+  other: Spelling,
+) {
+  answer = refusal(entry => {
+    kind.add_to(edit entry, one.name(), "One")
+    kind.add_to(edit entry, other.name(), "Other")
+  })
+
+  look_different = (one.accent is :plain) != (other.accent is :plain)
+  share_a_publisher = kind is :publisher and one.name() == other.name()
+  expect (answer == "accepted") == (look_different or share_a_publisher)
+}
+
+test "a name that prints as nothing is refused" {
+  expect bad_path(`"P"`, each(`"\u200b"`, `"\ufeff \u00ad"`)) == "writers[0].publisher"
+}
