@@ -36,8 +36,9 @@ SPEC.md leaves these open. Each has the answer that the program gives today.
 - An exception is refused if it matches no share, or none on an edition that it names, or if it gives
   a share a second rate. So is one with `"editions": []` or a null: a field that doesn't apply is
   left out.
-- Names match exactly, including case. A writer has one publisher on an album, and a track appears at
-  most once on an edition.
+- Names match exactly, including case. Two publishers, writers, tracks or editions are refused if
+  their names differ only in spacing, in invisible characters or in how an accent is encoded.
+- A writer has one publisher on an album, and a track appears at most once on an edition.
 - Shares add up to exactly 100, so thirds are 33.3333, 33.3333 and 33.3334.
 - A song in the public domain is entered with a stand-in writer and an exception with a `rate` of 0.
 - A sale that's dated before every rate table is refused, and so is an unknown field in the album.

@@ -36,6 +36,7 @@ pub data Credit {
 
 pub type AlbumProblem =
   | repeated(what: Text, name: Text)
+  | lookalike(what: Text, name: Text)
   | unknown(what: Text, name: Text)
   | shares_not_whole(track: Text, total: Percentage)
   | no_tracks(edition: Text)
@@ -45,6 +46,7 @@ pub AlbumProblem is Shown {
   fn text(self) -> Text {
     match self {
       :repeated(what, name) => "{what} \"{name}\" is listed twice"
+      :lookalike(what, name) => "{what} \"{name}\" is spelled in two ways that look the same"
       :unknown(what, name) => "{what} \"{name}\" isn't among the album's entries"
       :shares_not_whole(track, total) =>
         "the shares of \"{track}\" add up to {total.text().without_trailing_zeros()}%, not 100%"
@@ -96,6 +98,11 @@ pub fn Album.new(entry: AlbumEntry) -> Album {
   refuse_repeats("the writer", entry.writers.map(writer => writer.name))
   refuse_repeats("the track", entry.tracks.map(track => track.title))
   refuse_repeats("the edition", entry.editions.map(edition => edition.name))
+
+  refuse_lookalikes("the publisher", entry.writers.map(writer => writer.publisher))
+  refuse_lookalikes("the writer", entry.writers.map(writer => writer.name))
+  refuse_lookalikes("the track", entry.tracks.map(track => track.title))
+  refuse_lookalikes("the edition", entry.editions.map(edition => edition.name))
 
   var writers = Map<Text, Writer>(), credits_by_track = Map<Text, List<Credit>>()
   for writer in entry.writers {
@@ -240,5 +247,15 @@ fn refuse_repeats(what: Str, names: [Text]) {
   var seen = Set<Text>()
   for name in names {
     if not seen.add(name) { fail AlbumProblem.repeated(what, name) }
+  }
+}
+
+// Names are matched exactly, so one that's spelled in two ways would be taken for two. A publisher
+// would then have two statements, and the clerk couldn't see why.
+fn refuse_lookalikes(what: Str, names: [Text]) {
+  var spellings = Map<Text, Text>()
+  for name in names {
+    first = spellings.get_or_insert(entries.appearance(name), name)
+    if first != name { fail AlbumProblem.lookalike(what, first) }
   }
 }

@@ -74,7 +74,19 @@ pub data Exception {
 pub Exception is Json { null_is_none = false }
 
 fn is_name(text: Str) -> Bool {
-  not text.is_empty()
+  chars = text.char_list()
+  chars.any(char => not char.is_space() and not unicode.is_default_ignorable(char))
     and unicode.trim(text) == text
-    and not text.char_list().any(char => char.is_unsafe_to_print())
+    and not chars.any(char => char.is_unsafe_to_print())
+}
+
+// What a reader sees of a name: no invisible characters, one plain space between words, and each
+// accent encoded one way.
+pub fn appearance(name: Str) -> Text {
+  var visible = ""
+  for char in name.chars {
+    if not unicode.is_default_ignorable(char) { visible.push_char(char) }
+  }
+
+  unicode.nfc(unicode.words(visible).join(" "))
 }
