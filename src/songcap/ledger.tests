@@ -61,3 +61,11 @@ test "editions that each fit, but whose total doesn't, are refused" {
   expect Ledger.settle(album, sales[1..]).accounts[1].batches.size == 1
   expect Ledger.settle(album, sales) fails TooLarge {}
 }
+
+test "a cap that's entered as a huge number, to mean no cap, can be settled" {
+  var entry = small_album()
+  entry.contract.cap_songs = 999_999_999
+  sales = sales_from_csv("edition,date,copies\nCD,2021-01-01,100000\n")
+  batch = Ledger.settle(Album.new(entry), sales).accounts[0].batches[0]
+  expect batch.cap == 7_499_999_992_500 and batch.label_cost == 26_250 and batch.artist_loss() == 0
+}
