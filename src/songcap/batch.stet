@@ -195,6 +195,8 @@ fn usual_price(album: Album, credit: Credit, rates: RateTable) -> Price {
 }
 
 fn cap_price_of(album: Album, edition: Edition, rates: RateTable) -> Price {
+  claim fails
+    == ((album.frozen_rates else rates).per_song.units * edition.cap_songs > Int.max_value())
   claim if succeeds { is_cap_price(result, album, edition, rates) }
 
   per_song = (album.frozen_rates else rates).per_song

@@ -56,9 +56,9 @@ pub spec fn RateTable.is_in_force(self, tables: [RateTable], date: time.Date) ->
 
 // A song earns the rate per song, or the rate for each minute that it starts if that's more.
 pub fn RateTable.full_rate(self, length: Length) -> Rate {
-  claim if succeeds {
-    result.units == max(@per_song.units, @per_minute.units * ((length.seconds + 59) / 60))
-  }
+  spec exact = max(@per_song.units, @per_minute.units * ((length.seconds + 59) / 60))
+  claim fails == (exact > Int.max_value())
+  claim if succeeds { result.units == exact }
 
   by_length = @per_minute.units.checked_mul(length.seconds.ceil_div(60)) else fail TooLarge {}
   max(@per_song, Millionths.units(by_length))
@@ -74,6 +74,7 @@ const units_per_cent = 10_000 * 1_000_000 * 1_000_000
 // Returns what `share` percent of the song earns on these copies, to the nearest cent. Half a cent
 // is rounded up.
 pub fn Price.amount(self, copies: Count, share: Percent) -> Amount {
+  claim fails == (@cents_for(copies, share) > Int.max_value())
   claim if succeeds { @comes_to(result, copies, share) }
 
   gross = @rate.units.checked_mul(copies) else fail TooLarge {}
@@ -81,9 +82,13 @@ pub fn Price.amount(self, copies: Count, share: Percent) -> Amount {
   Usd.units(gross.mul_div(part, units_per_cent, :half_up) else fail TooLarge {})
 }
 
-// Whether `amount` is the nearest cent to copies × rate × percent × share. The exact product has 18
-// decimal places of a dollar.
 pub spec fn Price.comes_to(self, amount: Amount, copies: Int, share: Percent) -> Bool {
+  amount.units == @cents_for(copies, share)
+}
+
+// The nearest cent to copies × rate × percent × share. The exact product has 18 decimal places of a
+// dollar.
+spec fn Price.cents_for(self, copies: Int, share: Percent) -> Int {
   exact = (@rate.units * copies) * (@percent.units * share.units)
-  amount.units == (exact + 5_000_000_000_000_000) / 10_000_000_000_000_000
+  (exact + 5_000_000_000_000_000) / 10_000_000_000_000_000
 }
