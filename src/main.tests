@@ -93,7 +93,7 @@ test "a mistake is reported with its file, and no report is printed" {
     expect run_command("summary album.json early.csv")
       == refused("early.csv: no rate table is in force on 2024-12-31")
 
-    write_file("huge.csv", sales_csv.replace("8000", "9000000000000000"))
+    write_file("huge.csv", sales_csv.replace("8000", "9000000000000000000"))
     expect run_command("summary album.json huge.csv")
       == refused("the amounts are too large to work out")
 

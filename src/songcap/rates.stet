@@ -77,9 +77,10 @@ pub fn Price.amount(self, copies: Count, share: Percent) -> Amount {
   claim fails == (@cents_for(copies, share) > Int.max_value())
   claim if succeeds { @comes_to(result, copies, share) }
 
-  gross = @rate.units.checked_mul(copies) else fail TooLarge {}
-  part = @percent.units.checked_mul(share.units) else fail TooLarge {}
-  Usd.units(gross.mul_div(part, units_per_cent, :half_up) else fail TooLarge {})
+  gross = i128(@rate.units) * copies
+  part = i128(@percent.units) * share.units
+  cents = gross.mul_div(part, units_per_cent, :half_up) else fail TooLarge {}
+  Usd.units(Int.of(cents) else fail TooLarge {})
 }
 
 pub spec fn Price.comes_to(self, amount: Amount, copies: Int, share: Percent) -> Bool {

@@ -40,9 +40,14 @@ test "an amount is rounded once, after it's multiplied by the copies" {
   expect three_quarters.amount(1, 5) == 0
 }
 
+test "an amount that can be held is worked out, however large its factors are" {
+  expect Price { rate: 0.091, percent: 1_000_000_000 }.amount(1, 100) == 910_000
+  expect Price { rate: 0.01, percent: 100 }.amount(Int.max_value(), 100).units == Int.max_value()
+}
+
 test "an amount that can't be held is refused" {
+  expect Price { rate: 0.010001, percent: 100 }.amount(Int.max_value(), 100) fails TooLarge {}
   expect Price { rate: 0.091, percent: 100 }.amount(Int.max_value(), 100) fails TooLarge {}
-  expect Price { rate: 0.091, percent: 1_000_000_000 }.amount(1, 100) fails TooLarge {}
   expect Price { rate: 1, percent: 100_000_000 }.amount(1_000_000_000_000, 100) fails TooLarge {}
   expect table_from("2006-01-01").full_rate(Length { seconds: Int.max_value() }) fails TooLarge {}
 }
