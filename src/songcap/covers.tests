@@ -1,6 +1,7 @@
 import ./album { Album }
 import ./entries { AlbumEntry, Exception }
-import ./samples { small_album }
+import ./money { TooLarge }
+import ./samples { small_album, two_huge_periods }
 
 // Settles 1,000 copies of the sample's Deluxe under its first table. Ann is due 112.50 and Bo 50
 // for their duet, "Cover" takes 100 and "Epic" 160, and each song of the cap is worth 75.
@@ -63,4 +64,11 @@ test "the figures are what settling again without the covers saves" {
   originals.editions[1].tracks = ["Own", "Duet"]
   expect found.sum(cover => cover.cost)
     == with_covers.artist_loss() - deluxe(originals, cap_songs).artist_loss()
+}
+
+fn paid_in_huge_periods(count: Size) -> Amount { costs(two_huge_periods()[..count])[0].paid }
+
+test "periods whose figures are too large together are refused" {
+  expect paid_in_huge_periods(1) == 40_000_000_000_000_000
+  expect paid_in_huge_periods(2) fails TooLarge {}
 }

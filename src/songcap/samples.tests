@@ -1,6 +1,8 @@
 // A small album for tests, with round numbers. Ann is the artist, and Bo and Cy are outside
 // writers. In 2020 the statutory rate is $0.10, her rate is $0.075, and the cap is $0.225 a copy.
 import time
+import ./album { Album }
+import ./batch { Batch }
 import ./entries { AlbumEntry, Contract, EditionEntry, Share, Track, Writer }
 import ./rates { Length, RateTable }
 
@@ -38,4 +40,16 @@ pub fn small_album() -> AlbumEntry {
 
 fn track(title: Str, seconds: Int, shares: [Share]) -> Track {
   Track { title, length: Length { seconds }, shares: copy shares }
+}
+
+// Returns the batches of two periods. Each one's amounts fit in 64 bits, but what "Cover" earns in
+// both together doesn't.
+pub fn two_huge_periods() -> List<Batch> {
+  var entry = small_album()
+  entry.editions[0].tracks = ["Cover"]
+  entry.contract.cap_songs = 0
+  album = Album.new(entry)
+  album.rate_tables.map(
+    rates => Batch.settle(album, album.editions[0], rates, 400_000_000_000_000_000)
+  )
 }

@@ -1,6 +1,7 @@
 import ./album { Album }
 import ./ledger { Ledger }
-import ./samples { small_album }
+import ./money { TooLarge }
+import ./samples { small_album, two_huge_periods }
 
 fn statements_of_cd(rows: Str) -> List<Statement> {
   sales = ledger.sales_from_csv("edition,date,copies\n{rows}")
@@ -19,4 +20,13 @@ test "a publisher's statement gathers all of its writers, under every rate table
 
 test "an edition with no sales has no statements" {
   expect statements_of_cd("Deluxe,2021-01-01,9").is_empty()
+}
+
+fn total_of_huge_periods(count: Size) -> Amount {
+  for_edition(Account { edition: "CD", batches: copy two_huge_periods()[..count] })[0].total()
+}
+
+test "a total that's too large is refused" {
+  expect total_of_huge_periods(1) == 40_000_000_000_000_000
+  expect total_of_huge_periods(2) fails TooLarge {}
 }
