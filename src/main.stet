@@ -1,5 +1,9 @@
 // The command. It reads the clerk's two files, has the library in songcap/ settle them, and prints
 // a report.
+
+// This covers the library too, so no sum can overflow, whoever calls it and with whatever.
+must only panic explicitly
+
 import cli
 import io
 import system
