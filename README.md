@@ -102,13 +102,19 @@ figures that the reports are given. They cover all entries that are accepted.
 - The covers' costs add up to how much less would have gone over it with no covers at all, and none
   is more than its own "saved if dropped".
 
+**Very large amounts**
+- No sum or index in this project's code can crash it, whatever a caller passes.
+- A rate, a share's due, a statement's total or a cover's figure is refused as too large only if it
+  really doesn't fit in 64 bits.
+
 ## What's only tested
 - Reading the JSON and the CSV, choosing statements by `--publisher`, the printed text and the exit
   codes.
 - That valid entries are accepted. Sales of a known edition, on a date that has a rate table, are
-  proved to be refused only as too large, but not that their amounts really are.
+  proved to be refused only as too large. That each step refuses only what doesn't fit is proved of
+  the arithmetic above, but not of a settlement as a whole.
 - Refusing an exception that matches nothing or repeats a share's rate, an edition with no tracks,
-  and a writer who's listed twice on a track.
+  a writer who's listed twice on a track, and names that differ but look the same.
 - Which squeezed shares get the odd cents, how the covers' cost is divided among them, and the order
   of the statements and of the covers.
 
@@ -119,6 +125,7 @@ figures. A script runs each command on 50 editions of 2,000 tracks, with 500,000
 takes under a second each.
 
 ## What's checked at run time
-Each entered value is checked as it's read, such as that a rate or a count isn't negative. Settling
-refuses amounts that are too large for 64 bits. Nothing is proved never to panic: `covers.costs`
-would, for instance, on batches from several ledgers whose sum is that large.
+Each entered value is checked as it's read, such as that a rate or a count isn't negative. Settling,
+`Statement.total`, `covers.costs` and the reports fail with `TooLarge` if an amount doesn't fit in 64
+bits. Three calls of `panic` remain, each with the assumption that it checks. They, and the libraries
+that read JSON and CSV, aren't proved never to panic.

@@ -1,7 +1,7 @@
 // The command. It reads the clerk's two files, has the library in songcap/ settle them, and prints
 // a report.
 
-// This covers the library too, so no sum can overflow, whoever calls it and with whatever.
+// This covers the library too, so no caller of it can make a sum overflow.
 must only panic explicitly
 
 import cli
@@ -35,6 +35,10 @@ Recipient is cli.Cli { publisher as "--publisher NAME" }
 // Why there's no report, in words for the clerk.
 data Refused { message: Text }
 
+Refused is Shown {
+  fn text(self) -> Text { @message }
+}
+
 fn settle(album_file: cli.File, sales_file: cli.File) -> Ledger {
   album_json = io.read(album_file.path()) catch e { fail Refused { message: e.unquoted() } }
   sales_csv = io.read_text(sales_file.path()) catch e { fail Refused { message: e.unquoted() } }
@@ -44,11 +48,9 @@ fn settle(album_file: cli.File, sales_file: cli.File) -> Ledger {
   }
 
   Ledger.settle(album, ledger.sales_from_csv(sales_csv)) catch e {
-    fail Refused {
-      message: match e {
-        TooLarge(_) => "{e}"  // Either file may be the cause.
-        else => "{sales_file.text()}: {e}"
-      },
+    match e {
+      TooLarge(too_large) => fail too_large  // Either file may be the cause.
+      else => fail Refused { message: "{sales_file.text()}: {e}" }
     }
   }
 }
@@ -76,7 +78,7 @@ fn report(command: Command) -> Text {
 fn main() -> u8 {
   command = cli.read<Command>("songcap") catch e { return cli.report(e) }
   text = report(command) catch e {
-    return io.report(1, "songcap: {system.unquoted_line(e.message)}")
+    return io.report(1, "songcap: {system.unquoted_line("{e}")}")
   }
 
   io.with_stdout(add => add(text)) catch e { return io.report(3, "songcap: output was lost: {e}") }

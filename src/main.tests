@@ -122,3 +122,19 @@ test "a publisher's payments aren't split between two spellings that print the s
       == refused(`bad.json: the publisher "Harbor Music" is spelled in two ways that look the same`)
   })
 }
+
+test "editions that each fit are only refused by a report whose total doesn't" {
+  with_sample(() => {
+    cd = "edition,date,copies\nCD,2026-01-31,100000000000000000\n"
+    deluxe = "edition,date,copies\nDeluxe LP,2026-01-31,100000000000000000\n"
+    for sales in [cd, deluxe] {
+      write_file("one.csv", sales)
+      expect run_command("summary album.json one.csv").exit_code == 0
+    }
+
+    write_file("both.csv", cd + deluxe.lines()[1])
+    expect run_command("summary album.json both.csv")
+      == refused("the amounts are too large to work out")
+    expect run_command("statements album.json both.csv").exit_code == 0
+  })
+}

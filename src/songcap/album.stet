@@ -195,7 +195,9 @@ fn credits_of(track: Track, writers: Map<Text, Writer>) -> List<Credit> {
   }
 
   refuse_repeats("on \"{track.title}\", the writer", track.shares.map(share => share.writer))
-  total: Percentage = track.shares.sum(share => share.percent)
+  units = Int.of(track.shares.sum(share => i128(share.percent.units)))
+    else panic("no track has trillions of shares")
+  total = Percentage.units(units)
   if total != 100 { fail AlbumProblem.shares_not_whole(track.title, total) }
 
   var credits = List<Credit>()

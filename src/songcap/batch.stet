@@ -6,7 +6,13 @@ import ./money { Amount, TooLarge }
 import ./rates { Count, Millionths, Price, RateTable }
 
 // `due` is what the share would be paid if there were no cap.
-pub data Payment { credit: Credit, price: Price, due: Amount, paid: Amount }
+pub type Payment {
+  pub readonly credit: Credit,
+  pub readonly price: Price,
+  pub readonly due: Amount,
+  pub readonly paid: Amount,
+}
+  claim @paid <= @due
 
 // Only this module can make or change a Batch, so these rules hold for every one that's reported.
 pub type Batch {
@@ -41,6 +47,8 @@ pub type Batch {
   }
   // Each squeezed share is less than a cent from its exact proportion of the room.
   claim is_in_proportion(@payments, @cap)
+  // So a batch's own figures can be added without checking. A sum over batches needs `money.total`.
+  claim @payments.sum(payment => payment.due.units) <= Int.max_value()
 
 pub fn Batch.settle(album: Album, edition: Edition, rates: RateTable, copies: Count) -> Batch {
   claim if succeeds {
@@ -66,7 +74,7 @@ pub fn Batch.settle(album: Album, edition: Edition, rates: RateTable, copies: Co
     payments.push(Payment { credit, price, due: price.amount(copies, credit.share), paid: 0 })
   }
 
-  // Every total of a batch's payments is at most this one, so they can be added without checking.
+  // This refuses a batch whose dues are too large together.
   _ = money.total(payments.map(payment => payment.due))
 
   limit = money.total([contract_cap, money.total(payments.map(payment => payment.due_above_cap()))])

@@ -18,17 +18,28 @@ pub data CoverCost {
 // Returns each cover's figures over these batches, in the order that the covers first appear.
 pub fn costs(batches: [Batch]) -> List<CoverCost> {
   // Every cover is listed once, and no other track is.
-  claim result.all_distinct(cover => cover.track)
-  claim lists_covers(result, batches)
+  claim if succeeds { result.all_distinct(cover => cover.track) }
+  claim if succeeds { lists_covers(result, batches) }
 
   // The figures are what leaving covers off would save, and none is blamed for more than that.
-  claim every cover in result {
-    cover.paid.units == total_paid(batches, cover.track)
-      and cover.saved_if_dropped.units == total_saved(batches, cover.track)
-      and cover.cost <= cover.saved_if_dropped
+  claim if succeeds {
+    every cover in result {
+      cover.paid.units == total_paid(batches, cover.track)
+        and cover.saved_if_dropped.units == total_saved(batches, cover.track)
+        and cover.cost <= cover.saved_if_dropped
+    }
   }
 
-  claim result.sum(cover => cover.cost.units) == batches.sum(batch => saved_without_covers(batch))
+  claim if succeeds {
+    result.sum(cover => cover.cost.units) == batches.sum(batch => saved_without_covers(batch))
+  }
+
+  // It only fails if a figure is too large.
+  claim if every track: Text {
+    max(total_paid(batches, track), total_saved(batches, track)) <= Int.max_value()
+  } {
+    succeeds
+  }
 
   all = costs_in_each(batches)
   by_track = all.group_by(cover => cover.track)
@@ -40,23 +51,30 @@ pub fn costs(batches: [Batch]) -> List<CoverCost> {
     parts_add_up(all, track, parts)
   }
 
-  by_track.map((track, parts) => combined(track, parts))
+  found = by_track.map((track, parts) => combined(track, parts))
+  prove found.size == by_track.size
+  prove every i, entry in by_track.entry_list() {
+    found[i].track == entry.key and found[i].cost.units == entry.value.sum(part => part.cost.units)
+  }
+
+  found
 }
 
 fn combined(track: Name, parts: [CoverCost]) -> CoverCost {
-  claim result.track == track
-  claim result.paid.units == parts.sum(part => part.paid.units)
-  claim result.cost.units == parts.sum(part => part.cost.units)
-  claim result.saved_if_dropped.units == parts.sum(part => part.saved_if_dropped.units)
-  claim if every part in parts { part.cost <= part.saved_if_dropped } {
-    result.cost <= result.saved_if_dropped
-  }
+  proved require every part in parts { part.cost <= part.saved_if_dropped }
+
+  spec paid = parts.sum(part => part.paid.units)
+  spec saved = parts.sum(part => part.saved_if_dropped.units)
+  claim fails == (max(paid, saved) > Int.max_value())
+  claim if succeeds { result.track == track and result.paid.units == paid }
+  claim if succeeds { result.cost.units == parts.sum(part => part.cost.units) }
+  claim if succeeds { result.cost.units <= result.saved_if_dropped.units == saved }
 
   CoverCost {
     track,
-    paid: parts.sum(part => part.paid),
-    cost: parts.sum(part => part.cost),
-    saved_if_dropped: parts.sum(part => part.saved_if_dropped),
+    paid: money.total(parts.map(part => part.paid)),
+    cost: money.total(parts.map(part => part.cost)),
+    saved_if_dropped: money.total(parts.map(part => part.saved_if_dropped)),
   }
 }
 
@@ -106,17 +124,26 @@ fn costs_in(batch: Batch) -> List<CoverCost> {
   by_track = batch.payments.group_by(payment => payment.credit.track)
   covers = by_track.values()
     .filter(payments => payments.all(payment => payment.credit.standing == :outside))
-  paid: List<Amount> = covers.map(payments => payments.sum(payment => payment.paid))
-  taken: List<Amount> =
-    covers.map(payments => payments.sum(payment => payment.paid - payment.due_above_cap()))
 
-  // Each group is one whole track, so `taken` is the room that leaving it off would free.
+  // Each group is one whole track, so its sums fit, and `taken` is the room that leaving it off
+  // would free.
   prove every track, payments in by_track {
     payments[0].credit.track == track and is_one_track(batch, payments)
   }
 
   prove every payments in covers { is_one_track(batch, payments) }
   prove covers.all_distinct(payments => payments[0].credit.track)
+  prove every payments in covers {
+    payments.sum(payment => payment.paid.units) <= Int.max_value()
+      and payments.sum(payment => payment.due.units - payment.due_above_cap().units)
+        <= Int.max_value()
+  } by {
+    track_fits(batch, payments)
+  }
+
+  paid: List<Amount> = covers.map(payments => payments.sum(payment => payment.paid))
+  taken: List<Amount> =
+    covers.map(payments => payments.sum(payment => payment.due - payment.due_above_cap()))
   prove every i, payments in covers {
     paid[i].units == paid_for(batch, payments[0].credit.track)
       and taken[i].units == taken_by(batch, payments[0].credit.track)

@@ -6,7 +6,7 @@ import time
 import ./album { Album, Edition }
 import ./batch { Batch }
 import ./entries { Name }
-import ./money { Amount, TooLarge }
+import ./money { TooLarge }
 import ./rates { Count, RateTable }
 
 // Net copies of an edition. The date chooses the rate table.
@@ -73,11 +73,6 @@ pub fn Ledger.settle(album: Album, sales: [Sale]) -> Ledger {
   } by {
     counts_each_copy_once(account, album, album.editions[i], sales)
   }
-
-  // Any total in a report is at most one of these, so the reports can add without checking.
-  batches = accounts.flat_map(account => account.batches)
-  _ = money.total(batches.map(batch => batch.cap))
-  _ = money.total(batches.flat_map(batch => batch.payments.map(payment => payment.due)))
 
   Ledger { title: album.title, artist: album.artist, accounts }
 }

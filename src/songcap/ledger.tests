@@ -47,21 +47,6 @@ test "the sales' columns are found by name, and one that's missing or repeated i
   }
 }
 
-test "editions that each fit, but whose total doesn't, are refused" {
-  var entry = small_album()
-  entry.contract.controlled_percent = 100_000_000
-  album = Album.new(entry)
-  sales = ["CD", "Deluxe"].map(edition => Sale {
-    edition,
-    date: date("2021-01-01"),
-    copies: 200_000_000_000,
-  })
-
-  expect Ledger.settle(album, sales[..1]).accounts[0].batches.size == 1
-  expect Ledger.settle(album, sales[1..]).accounts[1].batches.size == 1
-  expect Ledger.settle(album, sales) fails TooLarge {}
-}
-
 test "a cap that's entered as a huge number, to mean no cap, can be settled" {
   var entry = small_album()
   entry.contract.cap_songs = 999_999_999

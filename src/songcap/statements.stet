@@ -12,9 +12,11 @@ pub data Line { rates: RateTable, copies: Count, payment: Payment }
 pub data Statement { publisher: Name, edition: Name, lines: List<Line> }
 
 pub fn Statement.total(self) -> Amount {
-  claim result.units == @lines.sum(line => line.payment.paid.units)
+  spec cents = @lines.sum(line => line.payment.paid.units)
+  claim fails == (cents > Int.max_value())
+  claim if succeeds { result.units == cents }
 
-  @lines.sum(line => line.payment.paid)
+  money.total(@lines.map(line => line.payment.paid))
 }
 
 // Returns a statement for each publisher with a share in an edition that has sales, in the order

@@ -33,6 +33,13 @@ proof fn track_adds_up(batch: Batch, payments: [Payment]) {
     == if is_cover(batch, track) { payments.sum(payment => room_taken(payment)) } else { 0 }
 }
 
+proof fn track_fits(batch: Batch, payments: [Payment]) {
+  require is_one_track(batch, payments)
+  claim payments.sum(payment => payment.paid.units) <= Int.max_value()
+  claim payments.sum(payment => payment.due.units - payment.due_above_cap().units)
+    <= Int.max_value()
+}
+
 proof fn covers_add_up(batch: Batch, by_track: Map<Name, List<Payment>>) {
   require every payment in batch.payments { by_track.has(payment.credit.track) }
   require every track, payments in by_track {

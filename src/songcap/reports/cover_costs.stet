@@ -2,6 +2,7 @@
 import ../batch { Batch }
 import ../covers
 import ../ledger { Ledger }
+import ../money
 import ./layout { dollars }
 
 const legend = """
@@ -21,7 +22,7 @@ pub fn text(ledger: Ledger) -> Text {
 fn section(name: Str, batches: [Batch]) -> Text {
   if batches.is_empty() { return "{name}: no sales\n" }
 
-  loss = batches.sum(batch => batch.artist_loss())
+  loss = money.total(batches.map(batch => batch.artist_loss()))
   heading = "{name}: the cap cost the artist {dollars(loss)}"
   costs = covers.costs(batches)
   if costs.is_empty() { return "{heading}, and there are no covers\n" }
@@ -36,6 +37,6 @@ fn section(name: Str, batches: [Batch]) -> Text {
     ])
   }
 
-  "{heading}, of which covers caused {dollars(costs.sum(cover => cover.cost))}\n"
-    + layout.columns(rows, 1)
+  caused = money.total(costs.map(cover => cover.cost))
+  "{heading}, of which covers caused {dollars(caused)}\n" + layout.columns(rows, 1)
 }

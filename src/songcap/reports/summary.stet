@@ -2,6 +2,7 @@
 import ../album { Credit }
 import ../batch { Batch }
 import ../ledger { Ledger }
+import ../money
 import ./layout { dollars }
 
 pub fn text(ledger: Ledger) -> Text {
@@ -63,9 +64,9 @@ fn totals_text(ledger: Ledger) -> Text {
 fn totals_row(name: Str, batches: [Batch]) -> List<Text> {
   [
     name,
-    dollars(batches.sum(batch => batch.payments.sum(payment => payment.paid))),
-    dollars(batches.sum(batch => batch.label_cost)),
-    dollars(batches.sum(batch => batch.artist_charge)),
-    dollars(batches.sum(batch => batch.cut())),
+    dollars(money.total(batches.flat_map(batch => batch.payments.map(payment => payment.paid)))),
+    dollars(money.total(batches.map(batch => batch.label_cost))),
+    dollars(money.total(batches.map(batch => batch.artist_charge))),
+    dollars(money.total(batches.map(batch => batch.cut()))),
   ]
 }
