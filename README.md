@@ -120,8 +120,10 @@ figures that the reports are given. They cover all entries that are accepted.
 
 Whole settlements are compared, to the cent, with a plain model on generated albums. Those have
 several editions, writers, publishers and rate tables, fractional shares and rates, and every kind of
-exception. The reports on such albums, without exceptions, are read back and compared with their
-figures. A script runs each command on 50 editions of 2,000 tracks, with 500,000 rows of sales, which
+exception. The reports on such albums are read back and compared with their figures, and each due on
+a statement is worked out again from its printed share, copies and rate.
+
+A script runs each command on 50 editions of 2,000 tracks, with 500,000 rows of sales, which
 takes under a second each.
 
 ## What's checked at run time

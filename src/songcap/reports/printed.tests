@@ -3,15 +3,25 @@
 import ../album { Album }
 import ../batch { Batch, Payment }
 import ../covers
+import ../exceptions { ExceptionProblem }
 import ../ledger { Ledger }
-import ../sketches { AlbumSketch, SaleSketch }
+import ../money { Usd }
+import ../rates { Millionths, Percentage }
+import ../sketches { AlbumSketch, ExceptionSketch, SaleSketch }
 import ../statements
 import ./cover_costs
 import ./publishers
 import ./summary
 
-fn settled(sketch: AlbumSketch, sold: [SaleSketch]) -> Ledger {
-  Ledger.settle(Album.new(sketch.entry()), sold.map(each => each.sale()))
+// Leaves out the exceptions that are refused. ../model.tests checks which those are.
+fn settled(sketch: AlbumSketch, proposals: [ExceptionSketch], sold: [SaleSketch]) -> Ledger {
+  var entry = sketch.entry()
+  for proposal in proposals {
+    entry.exceptions.push(proposal.exception(entry.tracks))
+    _ = Album.new(entry) catch ExceptionProblem(_) { _ = entry.exceptions.pop() }
+  }
+
+  Ledger.settle(Album.new(entry), sold.map(each => each.sale()))
 }
 
 // Returns a report's lines, without commas or padding.
@@ -19,12 +29,16 @@ fn plain_lines(report: Str) -> List<Text> {
   report.replace(",", "").lines().map(line => line.words().list().join(" "))
 }
 
-// Returns the first `labels` cells and the last three of each row that's about a track. A generated
-// title is a number.
-fn track_rows(lines: [Text], labels: Size) -> List<Text> {
+// Returns the words of each row that's about a track. A generated title is a number.
+fn track_cells(lines: [Text]) -> List<List<Text>> {
   lines
-    .map(line => line.words().list())
+    .map(line => line.words().map(word => "{word}"))
     .filter(cells => cells.size > 0 and cells[0].to_int() is not none)
+}
+
+// Returns the first `labels` cells and the last three of each such row.
+fn track_rows(lines: [Text], labels: Size) -> List<Text> {
+  track_cells(lines)
     .map(cells => cells.first_items(labels).join(" ") + " " + cells.last_items(3).join(" "))
 }
 
@@ -42,9 +56,10 @@ fn totals_row(name: Str, batches: [Batch]) -> Text {
 
 test "the summary prints each payment, and totals that balance" (
   sketch: AlbumSketch,
+  proposals: List<ExceptionSketch>,
   sold: List<SaleSketch>,
 ) {
-  ledger = settled(sketch, sold)
+  ledger = settled(sketch, proposals, sold)
   batches = ledger.accounts.flat_map(account => account.batches)
   lines = plain_lines(summary.text(ledger))
 
@@ -60,10 +75,11 @@ test "the summary prints each payment, and totals that balance" (
 
 test "the statements print each payment under its publisher, and its total" (
   sketch: AlbumSketch,
+  proposals: List<ExceptionSketch>,
   first: SaleSketch,
   others: List<SaleSketch>,
 ) {
-  ledger = settled(sketch, [first] + others)
+  ledger = settled(sketch, proposals, [first] + others)
   all = ledger.accounts.flat_map(account => statements.for_edition(account))
   pages = publishers.text(ledger, all).split_text("\n\n").map(page => plain_lines(page))
 
@@ -76,11 +92,41 @@ test "the statements print each payment under its publisher, and its total" (
   }
 }
 
+fn percent_units(cell: Str) -> Int {
+  (Percentage.read(cell.trim_suffix("%")) else panic("that's a percent")).units
+}
+
+// Works out a statement row's due from its share, copies and rate, as a publisher would.
+fn due_by_hand(cells: [Text]) -> Usd {
+  // The rate is one word, or three as in "75% of 0.127".
+  percent = percent_units(if cells[7] == "of" { cells[6] } else { "100%" })
+  rate = Millionths.read(cells[cells.size - 4]) else panic("that's a rate")
+  copies = cells[5].to_int() else panic("that's a count")
+  exact = i128(rate.units) * percent * percent_units(cells[4]) * copies
+  cent = 10_000_000_000_000_000
+  Usd.units(Int((exact + cent / 2) / cent))
+}
+
+test "a publisher can work out each row's due from what the row prints" (
+  sketch: AlbumSketch,
+  proposals: List<ExceptionSketch>,
+  first: SaleSketch,
+  others: List<SaleSketch>,
+) {
+  ledger = settled(sketch, proposals, [first] + others)
+  all = ledger.accounts.flat_map(account => statements.for_edition(account))
+  rows = track_cells(plain_lines(publishers.text(ledger, all)))
+
+  expect rows.size == all.sum(statement => statement.lines.size)
+  for cells in rows { expect cells[cells.size - 3] == "{due_by_hand(cells)}" }
+}
+
 test "the covers' report prints each edition's covers, and then the album's" (
   sketch: AlbumSketch,
+  proposals: List<ExceptionSketch>,
   sold: List<SaleSketch>,
 ) {
-  ledger = settled(sketch, sold)
+  ledger = settled(sketch, proposals, sold)
   expected = ledger.accounts.flat_map(account => covers.costs(account.batches))
     + covers.costs(ledger.accounts.flat_map(account => account.batches))
 
