@@ -11,7 +11,17 @@ SPEC.md leaves these open. Each has the answer that the program gives today.
 3. **What if the charge is more than the artist's recording royalties?** Those aren't entered, so the
    whole charge is reported, and carrying it forward is left to the artist's account.
 4. **Who bears rounding?** Each share and the cap are rounded to the cent before they're compared. So
-   on an album that sits exactly at its cap, the artist can lose a few cents to rounding.
+   on an album that sits exactly at its cap, the artist can lose a few cents to rounding: ten songs
+   at 75% of $0.127 on 2,500 copies lose $0.05. The label could bear those cents instead.
+5. **Should an exception that names no writer lower an outside co-writer's rate?** It does:
+   `{"track": "Exact Fare", "percent": 50}` halves the co-writer's pay too, as if they had agreed. A
+   lower rate for an outside writer on a co-written song could be made to need their name.
+6. **Is a track that's on no edition a mistake?** It's accepted and earns nothing, so one that was
+   left off by accident goes unpaid. It could be refused.
+7. **Should publishers be listed, as writers are?** Any name is accepted, so "Harbor music" beside
+   "Harbor Music" is a second publisher, with its own statement. A list would catch such a typo.
+8. **Should unlikely terms be refused?** A `controlled_percent` of 0.75 or 750, a rate that's entered
+   in cents, and a `rate_date` that's later than a sale are all used as they are.
 
 ## Rules that must always hold
 1. An outside writer is paid their full rate, whatever the cap is.
@@ -45,4 +55,5 @@ SPEC.md leaves these open. Each has the answer that the program gives today.
   Other columns in the sales are ignored.
 - The latest rate table has no end, so a sale far in the future is priced by it.
 - A publisher whose shares were cut to nothing still gets a statement. An edition with no sales has
-  none, and `--publisher` with a name that has no statement is refused.
+  none, and `--publisher` with a name that has no statement is refused. If it's given twice, only
+  the last name counts.

@@ -40,7 +40,8 @@ have up to six decimal places, and percents up to four.
     {"track": "Paper Moonlight", "editions": ["CD"], "above_cap": true}
     {"editions": ["Single"], "percent": 100, "above_cap": true}
 
-The last one frees an edition from the contract's rate and cap altogether.
+The last one frees an edition from the contract's rate and cap altogether. It gives every share there
+a rate, so no other exception may give them one.
 
 **The sales** of the period being paid are a CSV like [sample/sales.csv](sample/sales.csv), with the
 columns `edition`, `date` and `copies`. The date chooses the rate table.
@@ -81,7 +82,8 @@ figures that the reports are given. They cover all entries that are accepted.
 
 **Each batch**
 - An outside writer is paid copies × share × their statutory or negotiated rate, to the nearest cent,
-  whatever the contract says. So a co-written song is reduced only in its artist-controlled share.
+  whatever the contract says. So the contract reduces a co-written song only in its artist-controlled
+  share. An exception can lower any share that it matches.
 - The artist's shares are due the contract's rate or their negotiated one, and the cap is the size
   that's described above. It's raised by just what the shares above it are due, and they get that.
 - No payment is negative, or more than the share is due.
@@ -104,7 +106,7 @@ figures that the reports are given. They cover all entries that are accepted.
 
 **Very large amounts**
 - No sum or index in this project's code can crash it, whatever a caller passes.
-- A rate, a share's due, a statement's total or a cover's figure is refused as too large only if it
+- A song's rate, a share's due, a statement's total or a cover's figure is refused as too large only if it
   really doesn't fit in 64 bits.
 
 ## What's only tested
