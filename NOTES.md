@@ -3,25 +3,15 @@
 ## Open questions for the owner
 SPEC.md leaves these open. Each has the answer that the program gives today.
 
-1. **What did a cover "cost the artist"?** Two covers can each be to blame for the same dollar, so
-   there are two figures: the cover's part of what all the covers cost together, and what the artist
-   would have kept had that cover alone been left off.
-2. **What about returns?** They could make a payment negative, so a negative count of copies is
-   refused. The clerk enters net sales. No reserves are held.
-3. **What if the charge is more than the artist's recording royalties?** Those aren't entered, so the
-   whole charge is reported, and carrying it forward is left to the artist's account.
-4. **Who bears rounding?** Each share and the cap are rounded to the cent before they're compared. So
-   on an album that sits exactly at its cap, the artist can lose a few cents to rounding: ten songs
-   at 75% of $0.127 on 2,500 copies lose $0.05. The label could bear those cents instead.
-5. **Should an exception that names no writer lower an outside co-writer's rate?** It does:
+1. **Should an exception that names no writer lower an outside co-writer's rate?** It does:
    `{"track": "Exact Fare", "percent": 50}` halves the co-writer's pay too, as if they had agreed. A
    lower rate for an outside writer on a co-written song could be made to need their name.
-6. **Is a track that's on no edition a mistake?** It's accepted and earns nothing, so one that was
+2. **Is a track that's on no edition a mistake?** It's accepted and earns nothing, so one that was
    left off by accident goes unpaid. It could be refused.
-7. **Should publishers be listed, as writers are?** Any name is accepted, so "Harbor music" beside
+3. **Should publishers be listed, as writers are?** Any name is accepted, so "Harbor music" beside
    "Harbor Music" is a second publisher, with its own statement. A list would catch such a typo.
-8. **Should unlikely terms be refused?** A `controlled_percent` of 0.75 or 750, a rate that's entered
-   in cents, and a `rate_date` that's later than a sale are all used as they are.
+4. **Should unlikely terms be refused?** A `controlled_percent` of 0.75 or 750, and a rate that's
+   entered in cents, are used as they are.
 
 ## Rules that must always hold
 1. An outside writer is paid their full rate, whatever the cap is.
@@ -38,9 +28,17 @@ SPEC.md leaves these open. Each has the answer that the program gives today.
   makes up for another's excess.
 - An edition's rows under one rate table are added up before they're priced. Two equal rows are two
   sales. Half a cent is rounded up.
+- A negative count of copies is refused, so the clerk enters sales net of returns. No reserves are
+  held.
+- Each share and the cap are rounded to the cent before they're compared. So on an album that sits
+  exactly at its cap, the artist can lose a few cents to rounding.
+- The whole charge to the artist is reported, even if it's more than their recording royalties.
+  Carrying it forward is left to the artist's account.
 - When the artist's shares are squeezed, odd cents go to those that rounding cost most, and then to
   the earliest on the edition.
 - A cover is a track with no controlled share. A co-writer's share takes room too, but isn't a cover.
+- Two covers can each be to blame for the same dollar, so a cover has two figures: its part of what
+  all the covers cost together, and what the artist would have kept had it alone been left off.
 - The artist's loss is measured from their contract rate, and not from the statutory rate.
 - A negotiated rate for the artist's share can still be squeezed, unless it's also `above_cap`.
 - An exception is refused if it matches no share, or none on an edition that it names, or if it gives
@@ -54,6 +52,7 @@ SPEC.md leaves these open. Each has the answer that the program gives today.
 - A sale that's dated before every rate table is refused, and so is an unknown field in the album.
   Other columns in the sales are ignored.
 - The latest rate table has no end, so a sale far in the future is priced by it.
+- A `rate_date` may be later than a sale, and still sets that sale's cap and the artist's rate.
 - A publisher whose shares were cut to nothing still gets a statement. An edition with no sales has
   none, and `--publisher` with a name that has no statement is refused. If it's given twice, only
   the last name counts.
