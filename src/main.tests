@@ -18,6 +18,36 @@ fn refused(message: Str) -> CommandResult {
   CommandResult { exit_code: 1, stderr: "songcap: {message}\n" }
 }
 
+// Returns the sample's album with one piece of its text replaced.
+fn changed(before: Str, after: Str) -> Text {
+  expect album_json.count(before) == 1
+  album_json.replace(before, after)
+}
+
+fn with_third_exception(exception: Str) -> Text {
+  changed(`"above_cap": true}`, `"above_cap": true}, ` + exception)
+}
+
+fn expect_every_command_refuses(album_text: Str, message: Str) {
+  write_file("bad.json", album_text)
+  for command in ["summary", "statements", "covers"] {
+    expect run_command("{command} bad.json sales.csv") == refused("bad.json: {message}")
+  }
+}
+
+// Expects an album to be accepted, and returns its summary's lines without their padding.
+fn summary_of(album_text: Str) -> List<Text> {
+  write_file("changed.json", album_text)
+  printed = run_command("summary changed.json sales.csv")
+  expect printed.stderr == "" and printed.exit_code == 0
+  printed.stdout.lines().map(line => line.words().list().join(" "))
+}
+
+// Returns the last cell, which is what's paid, of each line that has this text.
+fn paid_on(lines: [Text], text: Str) -> List<Text> {
+  lines.filter(line => line.contains(text)).map(line => "{line.cut_last(' ').1 else line}")
+}
+
 test "the sample's summary" {
   with_sample(() => {
     expect run_command("summary album.json sales.csv") == CommandResult { stdout: expected_summary }
@@ -136,5 +166,52 @@ test "editions that each fit are only refused by a report whose total doesn't" {
     expect run_command("summary album.json both.csv")
       == refused("the amounts are too large to work out")
     expect run_command("statements album.json both.csv").exit_code == 0
+  })
+}
+
+test "an outside co-writer isn't cut by an exception that only names the track" {
+  with_sample(() => {
+    for terms in [`"percent": 87.5`, `"rate": 0.2`, `"percent": 99.9999, "above_cap": true`] {
+      expect_every_command_refuses(
+        with_third_exception(`{"track": "Exact Fare", ` + terms + `}`),
+        `exception 3 needs a "writer": it could cut the pay of "Teo Marsh" on "Exact Fare"`,
+      )
+    }
+  })
+}
+
+test "a cover's writer isn't cut by an exception that only names an edition" {
+  with_sample(() => {
+    expect_every_command_refuses(
+      with_third_exception(`{"editions": ["Single"], "percent": 50}`),
+      `exception 3 needs a "writer": it could cut the pay of "Ida Sorrel" on "Paper Moonlight"`,
+    )
+  })
+}
+
+test "an exception that names a writer changes only that writer's rate" {
+  with_sample(() => {
+    for_mara = summary_of(
+      with_third_exception(`{"track": "Exact Fare", "writer": "Mara Quill", "percent": 87.5}`)
+    )
+    expect paid_on(for_mara, "Teo Marsh") == ["2,032.00", "419.20", "524.00"]  // 2,975.20 in all
+    expect for_mara.last() == "Total 28,777.63 28,178.13 599.50 7,762.75"
+
+    for_teo = summary_of(with_third_exception(`{"writer": "Teo Marsh", "percent": 87.5}`))
+    expect paid_on(for_teo, "Teo Marsh") == ["1,778.00", "366.80", "458.50"]  // 2,603.30 in all
+  })
+}
+
+test "an exception needs no writer if it names a cover, or can't lower an outside share" {
+  with_sample(() => {
+    halved = summary_of(with_third_exception(`{"track": "Winter Waltz", "percent": 50}`))
+    expect paid_on(halved, "Winter Waltz") == ["378.00", "378.00"]
+
+    freed = with_third_exception(`{"editions": ["Single"], "percent": 100, "above_cap": true}`)
+    expect summary_of(freed).has("Single 635.00 635.00 0.00 0.00")
+
+    _ = summary_of(with_third_exception(`{"track": "Last Stop", "percent": 50}`))
+    _ = summary_of(with_third_exception(`{"track": "Exact Fare", "percent": 100}`))
+    _ = summary_of(with_third_exception(`{"track": "Exact Fare", "above_cap": true}`))
   })
 }
