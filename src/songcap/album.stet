@@ -2,7 +2,9 @@
 import json
 import time
 import ./cap { Standing }
-import ./entries { AlbumEntry, Contract, EditionEntry, Name, Share, SharePercent, Track, Writer }
+import ./entries {
+  AlbumEntry, Contract, EditionEntry, Exception, Name, Share, SharePercent, Track, Writer,
+}
 import ./exceptions { Deal }
 import ./rates { Count, Length, Percentage, RateTable }
 
@@ -94,6 +96,19 @@ pub fn Album.new(entry: AlbumEntry) -> Album {
     every listed in entry.editions { lists_whole_tracks(entry, listed) }
   }
 
+  // No outside writer's rate is lowered by an exception that could be meant for someone else.
+  claim if succeeds {
+    every edition in result.editions {
+      every credit in edition.credits {
+        if credit.standing == :outside and not exceptions.keeps_full_rate(credit.deal) {
+          any each in entry.exceptions {
+            exceptions.gives_rate(each, edition.name, credit) and singles_out(each, credit, entry)
+          }
+        }
+      }
+    }
+  }
+
   refuse_repeats("the rate table from", entry.rate_tables.map(each => "{each.from}"))
   refuse_repeats("the writer", entry.writers.map(writer => writer.name))
   refuse_repeats("the track", entry.tracks.map(track => track.title))
@@ -164,6 +179,16 @@ spec fn is_whole(credits: [Credit]) -> Bool {
 spec fn lists_whole_tracks(entry: AlbumEntry, listed: EditionEntry) -> Bool {
   listed.tracks.all_distinct(title => title)
     and every title in listed.tracks { is_whole(entered_for(entry, title)) }
+}
+
+// Whether the exception names this share's writer, or names its track and that's a cover.
+pub spec fn singles_out(exception: Exception, credit: Credit, entry: AlbumEntry) -> Bool {
+  exception.writer == credit.writer
+    or (exception.track == credit.track and is_cover(entry, credit.track))
+}
+
+spec fn is_cover(entry: AlbumEntry, title: Text) -> Bool {
+  every credit in entered_for(entry, title) { credit.standing == :outside }
 }
 
 spec fn is_as_entered(credits_by_track: Map<Text, List<Credit>>, entry: AlbumEntry) -> Bool {

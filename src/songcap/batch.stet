@@ -2,6 +2,7 @@
 // so room that's left in one batch never makes up for another's excess.
 import ./album { Album, Credit, Edition }
 import ./cap { Demand }
+import ./exceptions
 import ./money { Amount, TooLarge }
 import ./rates { Count, Millionths, Price, RateTable }
 
@@ -61,6 +62,16 @@ pub fn Batch.settle(album: Album, edition: Edition, rates: RateTable, copies: Co
       if payment.credit.standing == :outside {
         is_full_price(payment.price, payment.credit, rates)
           and payment.price.comes_to(payment.paid, copies, payment.credit.share)
+      }
+    }
+  }
+
+  // Only a lower negotiated rate pays them less than the statutory one. `Album.new` says who can
+  // have such a rate.
+  claim if succeeds {
+    every payment in result.payments {
+      if payment.credit.standing == :outside and exceptions.keeps_full_rate(payment.credit.deal) {
+        payment.paid.units >= statutory_cents(payment.credit, rates, copies)
       }
     }
   }
@@ -134,6 +145,13 @@ spec fn is_full_price(price: Price, credit: Credit, rates: RateTable) -> Bool {
     some(:percent_of_statutory(agreed)) => price.percent == agreed and price.rate.units == statutory
     some(:fixed(agreed)) => price.percent == 100 and price.rate == agreed
   }
+}
+
+// What a share of these copies earns at the full statutory rate, to the nearest cent.
+spec fn statutory_cents(credit: Credit, rates: RateTable, copies: Int) -> Int {
+  by_length = rates.per_minute.units * ((credit.length.seconds + 59) / 60)
+  exact = (max(rates.per_song.units, by_length) * copies) * credit.share.units
+  (exact + 5_000_000_000) / 10_000_000_000
 }
 
 spec fn is_in_proportion(payments: [Payment], limit: Amount) -> Bool {

@@ -112,6 +112,16 @@ spec fn is_agreed(deal: Deal?, exception: Exception) -> Bool {
   }
 }
 
+// Whether this is the exception that a share on an edition has its negotiated rate from.
+pub spec fn gives_rate(exception: Exception, edition: Name, credit: Credit) -> Bool {
+  is_for(exception, edition, credit) and is_agreed(credit.deal, exception)
+}
+
+// Whether an outside share with this deal earns at least the statutory rate, whatever that is.
+pub spec fn keeps_full_rate(deal: Deal?) -> Bool {
+  deal is none or (deal is some(:percent_of_statutory(percent)) and percent >= 100)
+}
+
 fn names(exception: Exception, credit: Credit) -> Bool {
   (exception.track is none or exception.track == credit.track)
     and (exception.writer is none or exception.writer == credit.writer)

@@ -47,13 +47,25 @@ fn stakes_on(entry: AlbumEntry, edition: EditionEntry) -> List<Stake> {
 fn Owed.is_capped(self) -> Bool { not @stake.exceptions.any(each => each.above_cap) }
 fn Owed.can_be_cut(self) -> Bool { @is_capped() and @stake.writer.controlled }
 
+// Whether an exception that matches this stake would have to name its writer, and doesn't.
+fn needs_writer(entry: AlbumEntry, stake: Stake, exception: Exception) -> Bool {
+  if stake.writer.controlled or exception.writer is not none { return false }
+  if exception.rate is none and (exception.percent else 100) >= 100 { return false }
+
+  artists = entry.writers.filter(each => each.controlled).map(each => each.name)
+  exception.track is none or stake.track.shares.any(share => artists.has(share.writer))
+}
+
 // Whether an exception, which is the entry's last, is to be accepted after those before it.
 fn is_allowed(entry: AlbumEntry, exception: Exception) -> Bool {
   var matched = List<Text>()
   for edition in entry.editions {
     for stake in stakes_on(entry, edition) {
       rates = stake.exceptions.count(each => each.percent is not none or each.rate is not none)
-      if rates > 1 { return false }
+      if rates > 1 or stake.exceptions.any(each => needs_writer(entry, stake, each)) {
+        return false
+      }
+
       if stake.exceptions.has(exception) { matched.push(edition.name) }
     }
   }
