@@ -3,14 +3,11 @@
 ## Open questions for the owner
 SPEC.md leaves these open. Each has the answer that the program gives today.
 
-1. **Should an exception that names no writer lower an outside co-writer's rate?** It does:
-   `{"track": "Exact Fare", "percent": 50}` halves the co-writer's pay too, as if they had agreed. A
-   lower rate for an outside writer on a co-written song could be made to need their name.
-2. **Is a track that's on no edition a mistake?** It's accepted and earns nothing, so one that was
+1. **Is a track that's on no edition a mistake?** It's accepted and earns nothing, so one that was
    left off by accident goes unpaid. It could be refused.
-3. **Should publishers be listed, as writers are?** Any name is accepted, so "Harbor music" beside
+2. **Should publishers be listed, as writers are?** Any name is accepted, so "Harbor music" beside
    "Harbor Music" is a second publisher, with its own statement. A list would catch such a typo.
-4. **Should unlikely terms be refused?** A `controlled_percent` of 0.75 or 750, and a rate that's
+3. **Should unlikely terms be refused?** A `controlled_percent` of 0.75 or 750, and a rate that's
    entered in cents, are used as they are.
 
 ## Rules that must always hold
@@ -22,6 +19,8 @@ SPEC.md leaves these open. Each has the answer that the program gives today.
    their own shares, in proportion, and only then from their recording royalties.
 6. Every copy sold is paid for once, and each payment is on just one publisher's statement.
 7. Entries that are incomplete or ambiguous are refused, and never guessed at.
+8. An outside writer is never paid below the full statutory rate, unless an exception names that
+   writer or names the cover.
 
 ## Other rules that a user would notice
 - Each edition has its own cap, and so do its sales under each rate table. Room left in one never

@@ -43,6 +43,11 @@ have up to six decimal places, and percents up to four.
 The last one frees an edition from the contract's rate and cap altogether. It gives every share there
 a rate, so no other exception may give them one.
 
+An exception may give an outside writer's share a fixed `rate`, or a `percent` below 100, only if it
+names that `writer`, or names a `track` that's a cover, which is one with no controlled share. Any
+other that would is refused. So to change only the artist's rate on a co-written song, name the
+artist too.
+
 **The sales** of the period being paid are a CSV like [sample/sales.csv](sample/sales.csv), with the
 columns `edition`, `date` and `copies`. The date chooses the rate table.
 
@@ -83,7 +88,9 @@ figures that the reports are given. They cover all entries that are accepted.
 **Each batch**
 - An outside writer is paid copies × share × their statutory or negotiated rate, to the nearest cent,
   whatever the contract says. So the contract reduces a co-written song only in its artist-controlled
-  share. An exception can lower any share that it matches.
+  share.
+- An outside writer is paid at least the full statutory rate, to the nearest cent, unless their rate
+  is from an exception that names them, or names the track and that's a cover.
 - The artist's shares are due the contract's rate or their negotiated one, and the cap is the size
   that's described above. It's raised by just what the shares above it are due, and they get that.
 - No payment is negative, or more than the share is due.

@@ -133,6 +133,8 @@ pub fn Album.new(entry: AlbumEntry) -> Album {
   }
 
   editions = entry.editions.map(edition => edition_of(edition, entry, credits_by_track))
+  covers = covers_among(credits_by_track)
+  prove every title in covers { is_cover(entry, title) }
 
   Album {
     title: entry.title,
@@ -140,7 +142,7 @@ pub fn Album.new(entry: AlbumEntry) -> Album {
     contract: entry.contract,
     rate_tables: entry.rate_tables,
     frozen_rates: frozen_rates_of(entry),
-    editions: exceptions.apply(entry.exceptions, editions),
+    editions: exceptions.apply(entry.exceptions, covers, editions),
   }
 }
 
@@ -255,6 +257,9 @@ fn edition_of(
 
   claim if succeeds { result.credits == entered_on(entry, listed.tracks) }
   claim if succeeds { lists_whole_tracks(entry, listed) }
+  claim if succeeds {
+    every credit in result.credits { credit.deal is none }
+  }
 
   if listed.tracks.is_empty() { fail AlbumProblem.no_tracks(listed.name) }
   what = "on the edition \"{listed.name}\", the track"
@@ -266,6 +271,21 @@ fn edition_of(
   }
 
   Edition { name: listed.name, cap_songs: listed.cap_songs else entry.contract.cap_songs, credits }
+}
+
+// Returns the titles of the tracks that have no controlled share.
+fn covers_among(credits_by_track: Map<Text, List<Credit>>) -> Set<Text> {
+  claim every title in result {
+    credits_by_track.get(title) is some(credits)
+      and every credit in credits { credit.standing == :outside }
+  }
+
+  var covers = Set<Text>()
+  for title, credits in credits_by_track {
+    if credits.all(credit => credit.standing == :outside) { _ = covers.add(title) }
+  }
+
+  covers
 }
 
 fn refuse_repeats(what: Str, names: [Text]) {

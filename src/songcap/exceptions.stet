@@ -8,7 +8,12 @@ pub type Deal = percent_of_statutory(Percent) | fixed(Rate)
 
 // `number` counts the exceptions from 1.
 pub data ExceptionProblem { number: Int, reason: Reason }
-pub type Reason = matches_nothing | not_on(edition: Text) | second_rate(track: Text, writer: Text)
+
+pub type Reason =
+  | matches_nothing
+  | not_on(edition: Text)
+  | second_rate(track: Text, writer: Text)
+  | needs_writer(track: Text, writer: Text)
 
 pub ExceptionProblem is Shown {
   fn text(self) -> Text {
@@ -16,26 +21,39 @@ pub ExceptionProblem is Shown {
       :matches_nothing => "matches no writer's share on any edition"
       :not_on(edition) => "matches no writer's share on an edition named \"{edition}\""
       :second_rate(track, writer) => "gives \"{writer}\" a second rate on \"{track}\""
+      :needs_writer(track, writer) =>
+        "needs a \"writer\": it could cut the pay of \"{writer}\" on \"{track}\""
     }
   }
 }
 
 // An exception that matches nothing is refused, since it's probably a misspelling that would leave
-// someone at the wrong rate. So are two rates for one share, so that the order never matters.
-pub fn apply(exceptions: [Exception], take editions: List<Edition>) -> List<Edition> {
+// someone at the wrong rate. So are two rates for one share, so that the order never matters, and
+// a lower rate for an outside writer who wasn't singled out. `covers` has the covers' titles.
+pub fn apply(
+  exceptions: [Exception],
+  covers: Set<Text>,
+  take editions: List<Edition>,
+) -> List<Edition> {
   spec entered = old editions
   claim if succeeds { result.size == entered.size }
   claim if succeeds {
     every i, edition in result { is_negotiated(edition, entered[i], exceptions) }
   }
 
+  claim if succeeds {
+    every each in exceptions { only_cuts_by_name(each, entered, covers) }
+  }
+
   for index, exception in exceptions {
     // The earlier exceptions are done. The inner loops add this one, a credit at a time.
     invariant every i, each in editions { is_negotiated(each, entered[i], exceptions[..index]) }
+    invariant every each in exceptions[..index] { only_cuts_by_name(each, entered, covers) }
 
     number = index + 1
     var matched = Set<Text>()
     for at, edit edition in editions {
+      invariant only_cuts_by_name(exception, entered[..at], covers)
       invariant every i in 0..at { is_negotiated(editions[i], entered[i], exceptions[..number]) }
       invariant every i in at..editions.size {
         is_negotiated(editions[i], entered[i], exceptions[..index])
@@ -46,6 +64,8 @@ pub fn apply(exceptions: [Exception], take editions: List<Edition>) -> List<Edit
         invariant edition.credits.size == entered[at].credits.size
         invariant every j in 0..place {
           has_terms(edition.credits[j], entered[at].credits[j], edition.name, exceptions[..number])
+            and not (names(exception, entered[at].credits[j])
+              and needs_writer(exception, entered[at].credits[j], covers))
         }
 
         invariant every j in place..edition.credits.size {
@@ -53,6 +73,10 @@ pub fn apply(exceptions: [Exception], take editions: List<Edition>) -> List<Edit
         }
 
         if not names(exception, credit) { continue }
+        if needs_writer(exception, credit, covers) {
+          fail ExceptionProblem { number, reason: :needs_writer(credit.track, credit.writer) }
+        }
+
         grant(exception, number, edit credit)
         _ = matched.add(edition.name)
       }
@@ -122,9 +146,28 @@ pub spec fn keeps_full_rate(deal: Deal?) -> Bool {
   deal is none or (deal is some(:percent_of_statutory(percent)) and percent >= 100)
 }
 
+// Whether the exception names the writer, or the cover, of each outside share that it could cut.
+spec fn only_cuts_by_name(exception: Exception, editions: [Edition], covers: Set<Text>) -> Bool {
+  every edition in editions {
+    every credit in edition.credits {
+      if is_for(exception, edition.name, credit) { not needs_writer(exception, credit, covers) }
+    }
+  }
+}
+
 fn names(exception: Exception, credit: Credit) -> Bool {
   (exception.track is none or exception.track == credit.track)
     and (exception.writer is none or exception.writer == credit.writer)
+}
+
+// Whether an exception that matches this share could cut an outside writer whom it wasn't meant
+// for. Any fixed rate counts, since the statutory rate may rise above it.
+fn needs_writer(exception: Exception, credit: Credit, covers: Set<Text>) -> Bool {
+  can_cut = exception.rate is not none or (exception.percent is some(percent) and percent < 100)
+  can_cut
+    and credit.standing == :outside
+    and exception.writer is none
+    and not (exception.track is some(title) and covers.has(title))
 }
 
 fn grant(exception: Exception, number: Int, edit credit: Credit) {

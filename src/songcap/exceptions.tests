@@ -83,13 +83,27 @@ test "an exception that matches nothing is refused" {
     == "exception 1 matches no writer's share on any edition"
   expect refusal([Exception { track: "Epic", editions: ["Deluxe", "CD"], percent: 75 }])
     == `exception 1 matches no writer's share on an edition named "CD"`
-  expect refusal([Exception { editions: ["CD", "LP"], percent: 75 }])
+  expect refusal([Exception { editions: ["CD", "LP"], percent: 100 }])
     == `exception 1 matches no writer's share on an edition named "LP"`
 }
 
 test "a share can't have two rates" {
-  expect refusal([Exception { writer: "Bo", percent: 75 }, Exception { track: "Duet", rate: 0.05 }])
+  second = each(
+    Exception { track: "Duet", writer: "Bo", rate: 0.05 },
+    Exception { track: "Duet", percent: 100 },
+  )
+  expect refusal([Exception { writer: "Bo", percent: 75 }, second])
     == `exception 2 gives "Bo" a second rate on "Duet"`
+}
+
+test "an exception needs its own writer, whatever the others name" {
+  other = each(
+    Exception { writer: "Bo", above_cap: true },
+    Exception { writer: "Bo", percent: 75 },
+    Exception { writer: "Ann", above_cap: true },
+  )
+  expect refusal([other, Exception { track: "Duet", rate: 0 }])
+    == `exception 2 needs a "writer": it could cut the pay of "Bo" on "Duet"`
 }
 
 // How a field that picks shares may be written in the album's file.
@@ -118,7 +132,7 @@ test "an exception only reaches every track, writer or edition if that field is 
     + writer.field("writer", `"Bo"`)
     + editions.field("editions", `["CD"]`)
   file = json.encode(small_album())
-    .replace(`"exceptions":[]`, `"exceptions":[{` + fields + `"percent": 75}]`)
+    .replace(`"exceptions":[]`, `"exceptions":[{` + fields + `"percent": 125}]`)
 
   all = [track, writer, editions]
   if all.any(field => field is :blank(_)) or all.all(field => field is :left_out) {
