@@ -215,3 +215,62 @@ test "an exception needs no writer if it names a cover, or can't lower an outsid
     _ = summary_of(with_third_exception(`{"track": "Exact Fare", "above_cap": true}`))
   })
 }
+
+fn with_controlled_percent(figure: Str) -> Text {
+  changed(`"controlled_percent": 75`, `"controlled_percent": ` + figure)
+}
+
+fn with_cap_percent(figure: Str) -> Text {
+  changed(`"cap_songs": 5`, `"cap_songs": 5, "cap_percent": ` + figure)
+}
+
+test "a percent in the wrong unit is refused" {
+  with_sample(() => {
+    for figure in ["0.75", "1", "100.0001", "750"] {
+      expect_every_command_refuses(
+        with_controlled_percent(figure),
+        "the contract's controlled_percent must be 0, or above 1 and at most 100: write 75 for 75%",
+      )
+    }
+
+    expect_every_command_refuses(
+      with_cap_percent("0.75"),
+      "the contract's cap_percent must be 0 or above 1: write 75 for 75%",
+    )
+    expect_every_command_refuses(
+      changed(`"percent": 75`, `"percent": 0.75`),
+      "exception 1's percent must be 0 or above 1: write 75 for 75%",
+    )
+  })
+}
+
+test "a statutory rate in cents is refused" {
+  with_sample(() => {
+    advice = "must be below 1, in dollars: write 0.131 for 13.1 cents"
+    for figure in ["1", "13.1"] {
+      expect_every_command_refuses(
+        changed("0.131", figure),
+        "in the rate table from 2026-01-01, per_song {advice}",
+      )
+    }
+
+    expect_every_command_refuses(
+      changed("0.0252", "2.52"),
+      "in the rate table from 2026-01-01, per_minute {advice}",
+    )
+  })
+}
+
+test "other unlikely figures are used as written" {
+  with_sample(() => {
+    _ = summary_of(with_controlled_percent("1.0001"))
+    _ = summary_of(with_controlled_percent("100"))
+    _ = summary_of(with_cap_percent("105"))
+    _ = summary_of(changed("0.131", "0.999999"))
+
+    long_track = summary_of(with_third_exception(`{"track": "Winter Waltz", "rate": 1.1}`))
+    expect paid_on(long_track, "Winter Waltz") == ["5,500.00", "5,500.00"]
+    expect summary_of(with_controlled_percent("0")).last()
+      == "Total 21,348.30 317.50 21,030.80 0.00"
+  })
+}
