@@ -109,6 +109,8 @@ pub fn Album.new(entry: AlbumEntry) -> Album {
     }
   }
 
+  claim if succeeds { has_right_units(entry) }
+
   refuse_repeats("the rate table from", entry.rate_tables.map(each => "{each.from}"))
   refuse_repeats("the writer", entry.writers.map(writer => writer.name))
   refuse_repeats("the track", entry.tracks.map(track => track.title))
@@ -191,6 +193,18 @@ pub spec fn singles_out(exception: Exception, credit: Credit, entry: AlbumEntry)
 
 spec fn is_cover(entry: AlbumEntry, title: Text) -> Bool {
   every credit in entered_for(entry, title) { credit.standing == :outside }
+}
+
+// No percent could be a fraction of 1, no statutory rate could be in cents, and the artist's rate
+// isn't above the statutory one.
+spec fn has_right_units(entry: AlbumEntry) -> Bool {
+  contract = entry.contract
+  (contract.controlled_percent == 0 or 1 < contract.controlled_percent <= 100)
+    and (if contract.cap_percent is some(percent) { percent == 0 or percent > 1 } else { true })
+    and (every each in entry.rate_tables { each.per_song < 1 and each.per_minute < 1 })
+    and every each in entry.exceptions {
+      if each.percent is some(percent) { percent == 0 or percent > 1 }
+    }
 }
 
 spec fn is_as_entered(credits_by_track: Map<Text, List<Credit>>, entry: AlbumEntry) -> Bool {

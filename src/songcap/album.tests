@@ -142,3 +142,45 @@ test "two names are only told apart if a reader could tell them apart" (
 test "a name that prints as nothing is refused" {
   expect bad_path(`"P"`, each(`"\u200b"`, `"\ufeff \u00ad"`)) == "writers[0].publisher"
 }
+
+type Field = controlled_percent | cap_percent | percent | rate | per_song | per_minute
+
+// A rate table or an exception gets the figure at place `at`, of two.
+fn Field.set(self, edit entry: AlbumEntry, at: Size, figure: Str) {
+  percent = Percentage.read(figure) else panic("that's a percent")
+  rate = rates.Millionths.read(figure) else panic("that's a rate")
+  entry.exceptions = List.filled(2, Exception { writer: "Cy", above_cap: true })
+  match self {
+    :controlled_percent => entry.contract.controlled_percent = percent
+    :cap_percent => entry.contract.cap_percent = percent
+    :percent => entry.exceptions[at] = Exception { writer: "Cy", percent }
+    :rate => entry.exceptions[at] = Exception { writer: "Cy", rate }
+    :per_song => entry.rate_tables[at].per_song = rate
+    :per_minute => entry.rate_tables[at].per_minute = rate
+  }
+}
+
+test "each figure in the records has just its own limits, and is refused by its field's name" {
+  field = each(Field.all)
+  at = each(0, 1)
+  figure = each("0", "0.0001", "0.9999", "1", "1.0001", "100", "100.0001", "1000000")
+  answer = refusal(entry => field.set(edit entry, at, figure))
+
+  is_accepted = match field {
+    :controlled_percent => figure is "0" | "1.0001" | "100"
+    :cap_percent | :percent => figure is "0" | "1.0001" | "100" | "100.0001" | "1000000"
+    :per_song | :per_minute => figure is "0" | "0.0001" | "0.9999"
+    :rate => true
+  }
+
+  expect if is_accepted { answer == "accepted" } else { answer.contains(" {field.name} must be ") }
+}
+
+test "a writer's share may be tiny" {
+  answer = refusal(entry => {
+    entry.tracks[1].shares[0].percent = 99.9999
+    entry.tracks[1].shares[1].percent = 0.0001
+  })
+
+  expect answer == "accepted"
+}
