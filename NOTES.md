@@ -7,8 +7,6 @@ SPEC.md leaves these open. Each has the answer that the program gives today.
    left off by accident goes unpaid. It could be refused.
 2. **Should publishers be listed, as writers are?** Any name is accepted, so "Harbor music" beside
    "Harbor Music" is a second publisher, with its own statement. A list would catch such a typo.
-3. **Should unlikely terms be refused?** A `controlled_percent` of 0.75 or 750, and a rate that's
-   entered in cents, are used as they are.
 
 ## Rules that must always hold
 1. An outside writer is paid their full rate, whatever the cap is.

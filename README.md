@@ -32,6 +32,14 @@ have up to six decimal places, and percents up to four.
 | `contract.pays_long_songs` | Optional. If it's true, the artist's long songs also earn by the minute. |
 | `exceptions` | Optional. The negotiated terms, below. |
 
+**A figure in the wrong unit** is refused. Write 75 for 75%, and 0.131 for 13.1 cents.
+- `controlled_percent`, `cap_percent` and an exception's `percent` must be 0, or above 1.
+- `controlled_percent` must be at most 100.
+- A rate table's `per_song` and `per_minute` must be below 1.
+
+Other unlikely figures are used as written, such as a `cap_percent` of 750, a writer's share of 0.5
+or a fixed `rate` of 13.1.
+
 **An exception** picks shares by one or more of `track`, `writer` and `editions`. It can give them a
 `percent` of the full statutory rate at the time of sale, or a fixed `rate` for the whole song. With
 `above_cap`, the label pays them in full, and the cap is raised by that much.
@@ -78,6 +86,7 @@ figures that the reports are given. They cover all entries that are accepted.
 - Each edition has just its tracks' shares, in order, with the lengths, writers, publishers and
   percents that the clerk entered. A share is controlled only if its writer is, and each track's
   shares add up to 100.
+- The percents and the statutory rates are within the limits above.
 - An exception gives its terms to every share that it names, and to no other. It changes nothing
   but their rate and whether they're above the cap.
 

@@ -6,7 +6,7 @@ import ./entries {
   AlbumEntry, Contract, EditionEntry, Exception, Name, Share, SharePercent, Track, Writer,
 }
 import ./exceptions { Deal }
-import ./rates { Count, Length, Percentage, RateTable }
+import ./rates { Count, Length, Percent, Percentage, RateTable }
 
 pub type Album {
   pub readonly title: Name,
@@ -43,6 +43,8 @@ pub type AlbumProblem =
   | shares_not_whole(track: Text, total: Percentage)
   | no_tracks(edition: Text)
   | no_frozen_rates(time.Date)
+  | not_a_percent(field: Text, limits: Text)
+  | not_dollars(field: Text, from: time.Date)
 
 pub AlbumProblem is Shown {
   fn text(self) -> Text {
@@ -54,6 +56,10 @@ pub AlbumProblem is Shown {
         "the shares of \"{track}\" add up to {total.text().without_trailing_zeros()}%, not 100%"
       :no_tracks(edition) => "the edition \"{edition}\" has no tracks"
       :no_frozen_rates(date) => "no rate table is in force on the contract's rate_date, {date}"
+      :not_a_percent(field, limits) => "{field} must be {limits}: write 75 for 75%"
+      :not_dollars(field, from) =>
+        "in the rate table from {from}, {field} must be below 1, in dollars: "
+          + "write 0.131 for 13.1 cents"
     }
   }
 }
@@ -110,6 +116,8 @@ pub fn Album.new(entry: AlbumEntry) -> Album {
   }
 
   claim if succeeds { has_right_units(entry) }
+
+  refuse_wrong_units(entry)
 
   refuse_repeats("the rate table from", entry.rate_tables.map(each => "{each.from}"))
   refuse_repeats("the writer", entry.writers.map(writer => writer.name))
@@ -301,6 +309,37 @@ fn covers_among(credits_by_track: Map<Text, List<Credit>>) -> Set<Text> {
 
   covers
 }
+
+// These limits aren't in the fields' types, where a caller who builds the records from such a
+// figure would get a panic in place of a refusal.
+fn refuse_wrong_units(entry: AlbumEntry) {
+  claim succeeds == has_right_units(entry)
+
+  contract = entry.contract
+  if looks_like_a_fraction(contract.controlled_percent) or contract.controlled_percent > 100 {
+    fail AlbumProblem.not_a_percent(
+      "the contract's controlled_percent",
+      "0, or above 1 and at most 100",
+    )
+  }
+
+  if looks_like_a_fraction(contract.cap_percent) {
+    fail AlbumProblem.not_a_percent("the contract's cap_percent", "0 or above 1")
+  }
+
+  for index, exception in entry.exceptions {
+    if looks_like_a_fraction(exception.percent) {
+      fail AlbumProblem.not_a_percent("exception {index + 1}'s percent", "0 or above 1")
+    }
+  }
+
+  for each in entry.rate_tables {
+    if each.per_song >= 1 { fail AlbumProblem.not_dollars("per_song", each.from) }
+    if each.per_minute >= 1 { fail AlbumProblem.not_dollars("per_minute", each.from) }
+  }
+}
+
+fn looks_like_a_fraction(percent: Percent?) -> Bool { percent is some(given) and 0 < given <= 1 }
 
 fn refuse_repeats(what: Str, names: [Text]) {
   claim succeeds == names.all_distinct(name => name)

@@ -46,16 +46,19 @@ test "a cap that can't be held is refused" {
   expect settled(entry => entry.contract.cap_songs = Int.max_value()) fails TooLarge {}
 }
 
-// The artist's dues fit in 64 bits, and so do the outside writers', but not both together.
-fn huge_loss() -> Amount {
+fn huge_loss(exceptions: [Exception]) -> Amount {
   var entry = small_album()
-  entry.contract.controlled_percent = 100_000_000
   entry.contract.cap_songs = 0
-  entry.exceptions = [Exception { track: "Cover", percent: 100_000_000 }]
+  entry.exceptions = copy exceptions
   album = Album.new(entry)
   Batch.settle(album, album.editions[0], album.rate_tables[0], 500_000_000_000).artist_loss()
 }
 
 test "a batch is refused if the artist's loss can't be held" {
-  expect huge_loss() fails TooLarge {}
+  // The artist's dues fit in 64 bits, and so do the outside writers', but not both together.
+  own = Exception { writer: "Ann", rate: 100_000 }
+  outside = Exception { track: "Cover", percent: 100_000_000 }
+  expect huge_loss([own]) == 75_000_075_000_000_000
+  expect huge_loss([outside]) == 50_000_081_250_000_000
+  expect huge_loss([own, outside]) fails TooLarge {}
 }

@@ -28,7 +28,12 @@ table Day | text: Str {
   far     | "9999-12-31"
 }
 
+// An album is refused for a percent that's above 0 and at most 1, as album.tests checks.
 data Fraction { percent: WholePercent, rest: TenThousandths }
+  where (percent, rest) == (0, 0) or (percent, rest) > (1, 0)
+
+type UpToAll = Fraction where (it.percent, it.rest) <= (100, 0)
+
 data Dollars { cents: Cents, rest: TenThousandths }
 type Prices = realistic | made_up(per_song: Dollars, per_minute: Dollars)
 
@@ -41,7 +46,7 @@ data Song { seconds: Seconds, writer: (Person, Weight), others: [(Person, Weight
 data Pressing { cap_songs: CapSongs?, omits: [Bool; 3], is_reversed: Bool }
 
 data Terms {
-  percent: Fraction,
+  percent: UpToAll,
   cap_percent: Fraction?,
   cap_songs: CapSongs,
   frozen_on: Day?,
