@@ -274,3 +274,14 @@ test "other unlikely figures are used as written" {
       == "Total 21,348.30 317.50 21,030.80 0.00"
   })
 }
+
+test "a track that's on no edition is refused, but an edition with no sales counts" {
+  with_sample(() => {
+    left_off = changed(`, "Winter Waltz"`, "")
+    expect_every_command_refuses(left_off, `the track "Winter Waltz" isn't on any edition`)
+
+    single = `["Last Stop", "Paper Moonlight"]}`
+    unsold = left_off.replace(single, single + `, {"name": "Tape", "tracks": ["Winter Waltz"]}`)
+    expect summary_of(unsold).last() == "Total 28,178.13 28,178.13 0.00 6,260.00"
+  })
+}
