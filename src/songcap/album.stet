@@ -102,6 +102,13 @@ pub fn Album.new(entry: AlbumEntry) -> Album {
     every listed in entry.editions { lists_whole_tracks(entry, listed) }
   }
 
+  // No track is left out of the album, where its writers would go unpaid.
+  claim if succeeds {
+    every track in entry.tracks {
+      any listed in entry.editions { listed.tracks.has(track.title) }
+    }
+  }
+
   // No outside writer's rate is lowered by an exception that could be meant for someone else.
   claim if succeeds {
     every edition in result.editions {
