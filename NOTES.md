@@ -3,9 +3,7 @@
 ## Open questions for the owner
 SPEC.md leaves these open. Each has the answer that the program gives today.
 
-1. **Is a track that's on no edition a mistake?** It's accepted and earns nothing, so one that was
-   left off by accident goes unpaid. It could be refused.
-2. **Should publishers be listed, as writers are?** Any name is accepted, so "Harbor music" beside
+1. **Should publishers be listed, as writers are?** Any name is accepted, so "Harbor music" beside
    "Harbor Music" is a second publisher, with its own statement. A list would catch such a typo.
 
 ## Rules that must always hold
@@ -19,6 +17,7 @@ SPEC.md leaves these open. Each has the answer that the program gives today.
 7. Entries that are incomplete or ambiguous are refused, and never guessed at.
 8. An outside writer is never paid below the full statutory rate, unless an exception names that
    writer or names the cover.
+9. Every track of an accepted album is on at least one edition.
 
 ## Other rules that a user would notice
 - Each edition has its own cap, and so do its sales under each rate table. Room left in one never

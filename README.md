@@ -24,7 +24,7 @@ have up to six decimal places, and percents up to four.
 | `rate_tables` | The statutory rates `per_song` and `per_minute`, `from` a date until the next table's. A song's full rate is the greater of the two, counting each minute that it starts. |
 | `writers` | Each one's `name` and `publisher`, and whether the artist's contract covers them (`controlled`). |
 | `tracks` | A `title`, a `length` such as `"4:05"`, and the writers' `shares`, which add up to 100 percent. |
-| `editions` | A `name`, the titles of its `tracks`, and its own `cap_songs` if that isn't the contract's. |
+| `editions` | A `name`, the titles of its `tracks`, and its own `cap_songs` if that isn't the contract's. Every track must be on an edition, even if that has no sales. |
 | `contract.controlled_percent` | The percent of the rate per song that the artist's shares are due. |
 | `contract.cap_songs` | The cap for each copy is this many songs, at `cap_percent` of the rate per song. |
 | `contract.cap_percent` | Optional. It's otherwise the same as `controlled_percent`. |
@@ -86,6 +86,7 @@ figures that the reports are given. They cover all entries that are accepted.
 - Each edition has just its tracks' shares, in order, with the lengths, writers, publishers and
   percents that the clerk entered. A share is controlled only if its writer is, and each track's
   shares add up to 100.
+- Every track is on at least one edition.
 - The percents and the statutory rates are within the limits above.
 - An exception gives its terms to every share that it names, and to no other. It changes nothing
   but their rate and whether they're above the cap.

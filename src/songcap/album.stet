@@ -42,6 +42,7 @@ pub type AlbumProblem =
   | unknown(what: Text, name: Text)
   | shares_not_whole(track: Text, total: Percentage)
   | no_tracks(edition: Text)
+  | on_no_edition(track: Text)
   | no_frozen_rates(time.Date)
   | not_a_percent(field: Text, limits: Text)
   | not_dollars(field: Text, from: time.Date)
@@ -55,6 +56,7 @@ pub AlbumProblem is Shown {
       :shares_not_whole(track, total) =>
         "the shares of \"{track}\" add up to {total.text().without_trailing_zeros()}%, not 100%"
       :no_tracks(edition) => "the edition \"{edition}\" has no tracks"
+      :on_no_edition(track) => "the track \"{track}\" isn't on any edition"
       :no_frozen_rates(date) => "no rate table is in force on the contract's rate_date, {date}"
       :not_a_percent(field, limits) => "{field} must be {limits}: write 75 for 75%"
       :not_dollars(field, from) =>
@@ -150,6 +152,8 @@ pub fn Album.new(entry: AlbumEntry) -> Album {
   }
 
   editions = entry.editions.map(edition => edition_of(edition, entry, credits_by_track))
+  refuse_unlisted(entry.tracks, entry.editions)
+
   covers = covers_among(credits_by_track)
   prove every title in covers { is_cover(entry, title) }
 
@@ -300,6 +304,18 @@ fn edition_of(
   }
 
   Edition { name: listed.name, cap_songs: listed.cap_songs else entry.contract.cap_songs, credits }
+}
+
+fn refuse_unlisted(tracks: [Track], editions: [EditionEntry]) {
+  claim succeeds == every track in tracks {
+    any listed in editions { listed.tracks.has(track.title) }
+  }
+
+  var titles = Set<Name>()
+  for listed in editions { titles.extend(listed.tracks) }
+  for track in tracks {
+    if not titles.has(track.title) { fail AlbumProblem.on_no_edition(track.title) }
+  }
 }
 
 // Returns the titles of the tracks that have no controlled share.

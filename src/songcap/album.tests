@@ -60,6 +60,9 @@ test "nothing may be missing" {
   expect refusal(entry => entry.editions[0].tracks.push("own"))
     == `on the edition "CD", the track "own" isn't among the album's entries`
   expect refusal(entry => entry.editions[0].tracks = []) == `the edition "CD" has no tracks`
+  expect refusal(entry => entry.editions[1].tracks = ["Own"])
+    == `the track "Epic" isn't on any edition`
+  expect refusal(entry => entry.editions = []) == `the track "Own" isn't on any edition`
   expect refusal(entry => entry.contract.rate_date = date("2019-12-31"))
     == "no rate table is in force on the contract's rate_date, 2019-12-31"
 }
@@ -113,13 +116,15 @@ fn Spelling.name(self) -> Name {
 
 type Named = publisher | writer | track | edition
 
-// Adds an entry with this name, which nothing else refers to. `id` tells two publishers' writers
-// apart.
+// Adds an entry with this name. `id` names the writer that a publisher needs, or a track's edition.
 fn Named.add_to(self, edit entry: AlbumEntry, name: Name, id: Name) {
   match self {
     :publisher => entry.writers.push(Writer { name: id, publisher: name, controlled: false })
     :writer => entry.writers.push(Writer { ..entry.writers[0], name })
-    :track => entry.tracks.push(Track { ..entry.tracks[0], title: name })
+    :track => {
+      entry.tracks.push(Track { ..entry.tracks[0], title: name })
+      entry.editions.push(EditionEntry { name: id, tracks: [name] })
+    }
     :edition => entry.editions.push(EditionEntry { ..entry.editions[0], name })
   }
 }

@@ -82,8 +82,20 @@ pub fn AlbumSketch.entry(self) -> AlbumEntry {
       controlled: @roles[Int(person)].controlled,
     }),
     tracks: List.filled_by(songs.size, at => songs[at].track("{at}")),
-    editions: Format.all.map(format => @pressings[Int(format)].edition(format.name, songs.size)),
+    editions: @editions(songs.size),
   }
+}
+
+// Songs that every pressing omits go on a fourth edition, which is never sold.
+fn AlbumSketch.editions(self, song_count: Size) -> List<EditionEntry> {
+  var editions = Format.all.map(format => @pressings[Int(format)].edition(format.name, song_count))
+  var unsold = EditionEntry { name: "unsold", tracks: [] }
+  for at in 0..song_count {
+    if not editions.any(edition => edition.tracks.has("{at}")) { unsold.tracks.push("{at}") }
+  }
+
+  if not unsold.tracks.is_empty() { editions.push(unsold) }
+  editions
 }
 
 // The oldest table is entered last, after the others in any order.
