@@ -285,3 +285,34 @@ test "a track that's on no edition is refused, but an edition with no sales coun
     expect summary_of(unsold).last() == "Total 28,178.13 28,178.13 0.00 6,260.00"
   })
 }
+
+fn with_idas_publisher(name: Str) -> Text {
+  changed(`Sorrel", "publisher": "Harbor Music`, `Sorrel", "publisher": "` + name)
+}
+
+test "a capital letter doesn't split a publisher in two" {
+  with_sample(() => {
+    for name in ["Harbor music", "HARBOR  MUSIC"] {
+      expect_every_command_refuses(
+        with_idas_publisher(name),
+        "the publisher \"Harbor Music\" is also spelled \"{name}\", with other capitals",
+      )
+    }
+
+    expect_every_command_refuses(
+      with_idas_publisher("Éditions Oak").replace("Old Oak Publishing", "éditions Oak"),
+      `the publisher "Éditions Oak" is also spelled "éditions Oak", with other capitals`,
+    )
+  })
+}
+
+test "any other spelling is another publisher, and --publisher matches exactly" {
+  with_sample(() => {
+    write_file("two.json", with_idas_publisher("Harbour Music"))
+    printed = run_command("statements two.json sales.csv --publisher 'Harbour Music'").stdout
+    expect printed.contains("Ida Sorrel") and not printed.contains("Teo Marsh")
+
+    expect run_command("statements album.json sales.csv --publisher 'Harbor music'")
+      == refused(`these sales have no statement for "Harbor music"`)
+  })
+}
