@@ -1,3 +1,4 @@
+import unicode
 import ./samples { date, small_album }
 
 // Returns the message with which the sample is refused after a change.
@@ -99,9 +100,10 @@ table Unseen      | text: Str {
 }
 
 type Accent = plain | one_character | two_characters
+type Capitals = initials | upper | lower | vowel_too
 
 // A way to type "Léon Oak", or "Leon Oak", which is another name.
-data Spelling { accent: Accent, gap: Gap, unseen: [Unseen; 3] }
+data Spelling { accent: Accent, capitals: Capitals, gap: Gap, unseen: [Unseen; 3] }
 
 fn Spelling.name(self) -> Name {
   [first, middle, last] = @unseen
@@ -111,7 +113,14 @@ fn Spelling.name(self) -> Name {
     :two_characters => "e{middle.text}\u{301}"
   }
 
-  "{first.text}L{vowel}on{@gap.text}Oak{last.text}"
+  words = match @capitals {
+    :initials => "L{vowel}on{@gap.text}Oak"
+    :upper => "L{unicode.upper(vowel)}ON{@gap.text}OAK"
+    :lower => "l{vowel}on{@gap.text}oak"
+    :vowel_too => "L{unicode.upper(vowel)}on{@gap.text}Oak"
+  }
+
+  "{first.text}{words}{last.text}"
 }
 
 type Named = publisher | writer | track | edition
@@ -129,7 +138,7 @@ fn Named.add_to(self, edit entry: AlbumEntry, name: Name, id: Name) {
   }
 }
 
-test "two names are only told apart if a reader could tell them apart" (
+test "names are only told apart if they look different, and publishers never by their capitals" (
   kind: Named,
   one: Spelling,
   other: Spelling,
@@ -139,9 +148,26 @@ test "two names are only told apart if a reader could tell them apart" (
     kind.add_to(edit entry, other.name(), "Other")
   })
 
-  look_different = (one.accent is :plain) != (other.accent is :plain)
+  are_two_names = (one.accent is :plain) != (other.accent is :plain)
+    or (kind is not :publisher and one.capitals != other.capitals)
   share_a_publisher = kind is :publisher and one.name() == other.name()
-  expect (answer == "accepted") == (look_different or share_a_publisher)
+  expect (answer == "accepted") == (are_two_names or share_a_publisher)
+}
+
+test "a publisher's capitals may follow another language's rules" {
+  (one, other) = each(
+    ("Straße", "STRASSE"),
+    ("Ήχος", "ΉΧΟΣ"),
+    ("Мелодия", "мелодия"),
+    ("Işık Müzik", "IŞIK MÜZİK"),
+    ("Iris", "IRIS"),
+  )
+  answer = refusal(entry => {
+    entry.writers[0].publisher = one
+    entry.writers[2].publisher = other
+  })
+
+  expect answer == "the publisher \"{one}\" is also spelled \"{other}\", with other capitals"
 }
 
 test "a name that prints as nothing is refused" {
