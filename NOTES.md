@@ -1,10 +1,7 @@
 # Notes
 
 ## Open questions for the owner
-SPEC.md leaves these open. Each has the answer that the program gives today.
-
-1. **Should publishers be listed, as writers are?** Any name is accepted, so "Harbor music" beside
-   "Harbor Music" is a second publisher, with its own statement. A list would catch such a typo.
+None.
 
 ## Rules that must always hold
 1. An outside writer is paid their full rate, whatever the cap is.
@@ -42,6 +39,8 @@ SPEC.md leaves these open. Each has the answer that the program gives today.
   left out.
 - Names match exactly, including case. Two publishers, writers, tracks or editions are refused if
   their names differ only in spacing, in invisible characters or in how an accent is encoded.
+- Two publishers are also refused if they only differ as "Straße" and "Strasse" do, since both are
+  "STRASSE" in capitals.
 - A writer has one publisher on an album, and a track appears at most once on an edition.
 - Shares add up to exactly 100, so thirds are 33.3333, 33.3333 and 33.3334.
 - A song in the public domain is entered with a stand-in writer and an exception with a `rate` of 0.

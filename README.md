@@ -32,6 +32,10 @@ have up to six decimal places, and percents up to four.
 | `contract.pays_long_songs` | Optional. If it's true, the artist's long songs also earn by the minute. |
 | `exceptions` | Optional. The negotiated terms, below. |
 
+**A publisher** is known only by its name. Two whose names differ only in upper or lower case,
+spacing, invisible characters or how an accent is encoded are refused. Any other misspelling, such as
+"Harbour Music" beside "Harbor Music", makes a second publisher, with its own statements.
+
 **A figure in the wrong unit** is refused. Write 75 for 75%, and 0.131 for 13.1 cents.
 - `controlled_percent`, `cap_percent` and an exception's `percent` must be 0, or above 1.
 - `controlled_percent` must be at most 100.
@@ -133,7 +137,8 @@ figures that the reports are given. They cover all entries that are accepted.
   proved to be refused only as too large. That each step refuses only what doesn't fit is proved of
   the arithmetic above, but not of a settlement as a whole.
 - Refusing an exception that matches nothing or repeats a share's rate, an edition with no tracks,
-  a writer who's listed twice on a track, and names that differ but look the same.
+  a writer who's listed twice on a track, names that differ but look the same, and publishers that
+  differ only in case.
 - Which squeezed shares get the odd cents, how the covers' cost is divided among them, and the order
   of the statements and of the covers.
 

@@ -3,7 +3,8 @@ import json
 import time
 import ./cap { Standing }
 import ./entries {
-  AlbumEntry, Contract, EditionEntry, Exception, Name, Share, SharePercent, Track, Writer,
+  AlbumEntry, CaseRules, Contract, EditionEntry, Exception, Name, Share, SharePercent, Track,
+  Writer,
 }
 import ./exceptions { Deal }
 import ./rates { Count, Length, Percent, Percentage, RateTable }
@@ -39,6 +40,7 @@ pub data Credit {
 pub type AlbumProblem =
   | repeated(what: Text, name: Text)
   | lookalike(what: Text, name: Text)
+  | other_capitals(publisher: Text, other: Text)
   | unknown(what: Text, name: Text)
   | shares_not_whole(track: Text, total: Percentage)
   | no_tracks(edition: Text)
@@ -52,6 +54,8 @@ pub AlbumProblem is Shown {
     match self {
       :repeated(what, name) => "{what} \"{name}\" is listed twice"
       :lookalike(what, name) => "{what} \"{name}\" is spelled in two ways that look the same"
+      :other_capitals(publisher, other) =>
+        "the publisher \"{publisher}\" is also spelled \"{other}\", with other capitals"
       :unknown(what, name) => "{what} \"{name}\" isn't among the album's entries"
       :shares_not_whole(track, total) =>
         "the shares of \"{track}\" add up to {total.text().without_trailing_zeros()}%, not 100%"
@@ -137,6 +141,7 @@ pub fn Album.new(entry: AlbumEntry) -> Album {
   refuse_lookalikes("the writer", entry.writers.map(writer => writer.name))
   refuse_lookalikes("the track", entry.tracks.map(track => track.title))
   refuse_lookalikes("the edition", entry.editions.map(edition => edition.name))
+  refuse_other_capitals(entry.writers.map(writer => writer.publisher))
 
   var writers = Map<Text, Writer>(), credits_by_track = Map<Text, List<Credit>>()
   for writer in entry.writers {
@@ -380,5 +385,17 @@ fn refuse_lookalikes(what: Str, names: [Text]) {
   for name in names {
     first = spellings.get_or_insert(entries.appearance(name), name)
     if first != name { fail AlbumProblem.lookalike(what, first) }
+  }
+}
+
+// A publisher is the one name that isn't checked against a list, so a slip in its capitals would go
+// unnoticed.
+fn refuse_other_capitals(publishers: [Text]) {
+  for rules in CaseRules.all {
+    var spellings = Map<Text, Text>()
+    for name in publishers {
+      first = spellings.get_or_insert(rules.without_case(name), name)
+      if first != name { fail AlbumProblem.other_capitals(first, name) }
+    }
   }
 }

@@ -90,3 +90,14 @@ pub fn appearance(name: Str) -> Text {
 
   unicode.nfc(unicode.words(visible).join(" "))
 }
+
+// In Turkish, the capital of i is İ, and I is the capital of ı.
+pub type CaseRules = usual | turkish
+
+// Returns the same text for names whose appearances differ only in upper or lower case.
+pub fn CaseRules.without_case(self, name: Str) -> Text {
+  unicode.name_key(match self {
+    :usual => appearance(name)
+    :turkish => appearance(name).replace("İ", "i").replace("I", "ı")
+  })
+}
