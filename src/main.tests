@@ -316,3 +316,13 @@ test "any other spelling is another publisher, and --publisher matches exactly" 
       == refused(`these sales have no statement for "Harbor music"`)
   })
 }
+
+test "--publisher given twice is a wrong command line" {
+  second = each(" 'Quill Songs'", " 'Harbor Music'", "='Quill Songs'")
+  with_sample(() => {
+    printed =
+      run_command("statements album.json sales.csv --publisher 'Harbor Music' --publisher{second}")
+    expect printed.exit_code == 2 and printed.stdout == ""
+    expect printed.stderr.contains("--publisher was given twice")
+  })
+}
