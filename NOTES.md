@@ -49,5 +49,4 @@ None.
 - The latest rate table has no end, so a sale far in the future is priced by it.
 - A `rate_date` may be later than a sale, and still sets that sale's cap and the artist's rate.
 - A publisher whose shares were cut to nothing still gets a statement. An edition with no sales has
-  none, and `--publisher` with a name that has no statement is refused. If it's given twice, only
-  the last name counts.
+  none, and `--publisher` with a name that has no statement is refused.

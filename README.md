@@ -11,8 +11,9 @@ charged to the artist's recording royalties. It's a library, in src/songcap/, wi
     tmp/main covers sample/album.json sample/sales.csv       # what each cover cost the artist
 
 test/expected/ has what the three reports print. The command exits with 1 if it refuses the entries,
-with 2 for a wrong command line, and with 3 if output was lost. If its reader stops early, as
-`| head` does, it ends quietly by SIGPIPE (141 in a shell). It changes no file.
+with 2 for a wrong command line, such as `--publisher` given twice, and with 3 if output was lost. If
+its reader stops early, as `| head` does, it ends quietly by SIGPIPE (141 in a shell). It changes no
+file.
 
 ## What the clerk enters
 **The album** is a JSON file like [sample/album.json](sample/album.json). Money is in dollars. Rates

@@ -76,7 +76,7 @@ fn report(command: Command) -> Text {
 }
 
 fn main() -> u8 {
-  command = cli.read<Command>("songcap") catch e { return cli.report(e) }
+  command = cli.read<Command>("songcap", reject_repeats: true) catch e { return cli.report(e) }
   text = report(command) catch e {
     return io.report(1, "songcap: {system.unquoted_line("{e}")}")
   }
