@@ -89,11 +89,20 @@ pub fn Batch.settle(album: Album, edition: Edition, rates: RateTable, copies: Co
   _ = money.total(payments.map(payment => payment.due))
 
   limit = money.total([contract_cap, money.total(payments.map(payment => payment.due_above_cap()))])
-  fit = cap.fit(limit, payments.map(payment => payment.demand()))
+  demands = payments.map(payment => payment.demand())
+  fit = cap.fit(limit, demands)
   for i in 0..payments.size { payments[i].paid = fit.paid[i] }
 
   // This step isn't needed, but the proof that the books balance is much quicker with it.
   prove payments.map(payment => payment.paid) == fit.paid
+
+  // These carry the fit's proportions over to the payments. Without them, that proof is at its
+  // limit.
+  prove payments.sum(payment => if can_be_cut(payment.credit) { payment.due.units } else { 0 })
+      == cap.cents_due(demands, :controlled)
+    and payments.sum(payment => if can_be_cut(payment.credit) { 0 } else { payment.due.units })
+      == cap.cents_due(demands, :outside)
+  prove is_in_proportion(payments, limit)
 
   Batch {
     rates,
