@@ -210,7 +210,7 @@ spec fn lists_whole_tracks(entry: AlbumEntry, listed: EditionEntry) -> Bool {
 }
 
 // Whether the exception names this share's writer, or names its track and that's a cover.
-pub spec fn singles_out(exception: Exception, credit: Credit, entry: AlbumEntry) -> Bool {
+spec fn singles_out(exception: Exception, credit: Credit, entry: AlbumEntry) -> Bool {
   exception.writer == credit.writer
     or (exception.track == credit.track and is_cover(entry, credit.track))
 }
@@ -219,8 +219,8 @@ spec fn is_cover(entry: AlbumEntry, title: Text) -> Bool {
   every credit in entered_for(entry, title) { credit.standing == :outside }
 }
 
-// No percent could be a fraction of 1, no statutory rate could be in cents, and the artist's rate
-// isn't above the statutory one.
+// No percent could be a fraction of 1, no statutory rate could be in cents, and the contract's rate
+// for the artist is at most 100%.
 spec fn has_right_units(entry: AlbumEntry) -> Bool {
   contract = entry.contract
   (contract.controlled_percent == 0 or 1 < contract.controlled_percent <= 100)
