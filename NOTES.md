@@ -10,19 +10,33 @@ None.
 4. A co-written song is reduced only in its artist-controlled share.
 5. The label never bears more than the cap, and the artist loses only what goes over it: first from
    their own shares, in proportion, and only then from their recording royalties.
-6. Every copy sold is paid for once, and each payment is on just one publisher's statement.
+6. Every copy sold is paid for once, unless it's still in reserve or a return cancelled it, and each
+   payment is on just one publisher's statement.
 7. Entries that are incomplete or ambiguous are refused, and never guessed at.
 8. An outside writer is never paid below the full statutory rate, unless an exception names that
    writer or names the cover.
 9. Every track of an accepted album is on at least one edition.
+10. For each edition at every quarter's end, copies shipped less copies returned to date equal copies
+    paid for to date, plus those in reserve, less returns carried.
+11. Rows dated after a quarter never change its figures.
+12. Every rule about the cap and the writers' pay holds in each quarter. Nothing paid is ever taken
+    back, so returns never make a payment negative.
 
 ## Other rules that a user would notice
 - Each edition has its own cap, and so do its sales under each rate table. Room left in one never
   makes up for another's excess.
 - An edition's rows under one rate table are added up before they're priced. Two equal rows are two
   sales. Half a cent is rounded up.
-- A negative count of copies is refused, so the clerk enters sales net of returns. No reserves are
-  held.
+- Each quarter is capped and rounded by itself, so the quarters can add up to a few cents more or
+  less than the same copies paid at once.
+- A return's date only chooses its quarter. It cancels the oldest copies, whatever their rate table,
+  and may be dated before the copies that were shipped in that quarter.
+- If several editions have more returned than shipped, the refusal names the first in the album, and
+  its earliest such quarter.
+- A contract's `reserve_percent` above 0 needs `reserve_quarters` and `--quarter`, even if every
+  edition replaces it with 0. A null `reserve_percent` or `reserve_quarters` is refused.
+- A row of 0 copies is a sales row, so its quarter is in the history. A quarter whose only event is
+  that a wholly cancelled reserve falls due isn't.
 - Each share and the cap are rounded to the cent before they're compared. So on an album that sits
   exactly at its cap, the artist can lose a few cents to rounding.
 - The whole charge to the artist is reported, even if it's more than their recording royalties.
@@ -48,5 +62,6 @@ None.
   Other columns in the sales are ignored.
 - The latest rate table has no end, so a sale far in the future is priced by it.
 - A `rate_date` may be later than a sale, and still sets that sale's cap and the artist's rate.
-- A publisher whose shares were cut to nothing still gets a statement. An edition with no sales has
-  none, and `--publisher` with a name that has no statement is refused.
+- A publisher whose shares were cut to nothing still gets a statement. An edition with no sales, or
+  with nothing payable in the quarter, has none. `--publisher` with a name that has no statement is
+  refused, even in a quarter in which nobody has one.
