@@ -47,6 +47,11 @@ fn settle(album_file: cli.File, sales_file: cli.File) -> Ledger {
     fail Refused { message: "{album_file.text()}: {e}" }
   }
 
+  // This comes before the sales are read, or a return among them would get the blame.
+  ledger.refuse_reserves(album) catch e {
+    fail Refused { message: "{album_file.text()}: {e}: give one with --quarter" }
+  }
+
   Ledger.settle(album, ledger.sales_from_csv(sales_csv)) catch e {
     match e {
       TooLarge(too_large) => fail too_large  // Either file may be the cause.

@@ -326,3 +326,64 @@ test "--publisher given twice is a wrong command line" {
     expect printed.stderr.contains("--publisher was given twice")
   })
 }
+
+// Returns the sample's album with these fields added to the contract, and this reserve_percent on
+// the Single.
+fn with_reserves(
+  terms: Str = `"reserve_percent": 25, "reserve_quarters": 2`,
+  single: Str = "0",
+) -> Text {
+  changed(`"cap_songs": 5`, `"cap_songs": 5, ` + terms)
+    .replace(`"cap_songs": 2`, `"cap_songs": 2, "reserve_percent": ` + single)
+}
+
+test "a reserve that's outside its limits is refused by its field's name" {
+  with_sample(() => {
+    limits = "reserve_percent must be 0, or above 1 and at most 100: write 75 for 75%"
+    for figure in ["0.25", "1", "100.0001"] {
+      expect_every_command_refuses(
+        with_reserves(`"reserve_quarters": 2, "reserve_percent": ` + figure),
+        "the contract's {limits}",
+      )
+    }
+
+    for figure in ["0.25", "1", "100.0001", "null"] {
+      expect_every_command_refuses(
+        with_reserves(single: figure),
+        "on the edition \"Single\", {limits}",
+      )
+    }
+
+    for figure in ["0", "13", "null"] {
+      expect_every_command_refuses(
+        with_reserves(`"reserve_percent": 25, "reserve_quarters": ` + figure),
+        "the contract's reserve_quarters must be a whole number from 1 to 12",
+      )
+    }
+
+    expect_every_command_refuses(
+      with_reserves(`"reserve_percent": 25`),
+      "the contract needs reserve_quarters, since a reserve_percent is above 0",
+    )
+    expect_every_command_refuses(
+      with_reserves(`"reserve_quarters": 2.5`),
+      `"contract.reserve_quarters": must be a whole number`,
+    )
+    expect_every_command_refuses(
+      with_reserves(`"reserve_percent": null`),
+      `"contract.reserve_percent": is null`,
+    )
+  })
+}
+
+test "without a quarter, a reserve is refused, and one of 0 changes nothing" {
+  with_sample(() => {
+    write_file("zero.json", with_reserves(`"reserve_percent": 0, "reserve_quarters": 2`))
+    expect run_command("summary zero.json sales.csv") == CommandResult { stdout: expected_summary }
+
+    message = "a reserve_percent above 0 needs a quarter: give one with --quarter"
+    expect_every_command_refuses(with_reserves(), message)
+    write_file("sales.csv", sales_csv + "CD,2026-06-30,-4000\n")
+    expect_every_command_refuses(with_reserves(), message)
+  })
+}

@@ -22,8 +22,13 @@ pub type Album {
   claim @editions.all_distinct(edition => edition.name)
   claim @rate_tables.all_distinct(each => each.from)
 
-// `credits` has every share of every track, in the edition's order.
-pub data Edition { name: Name, cap_songs: Count, credits: List<Credit> }
+// `credits` has every share of every track, in the edition's order. `reserve` is none if no copies
+// are held.
+pub data Edition { name: Name, cap_songs: Count, reserve: ReserveTerms?, credits: List<Credit> }
+
+// What percent of a quarter's shipped copies is held, and for how many quarters.
+pub data ReserveTerms { percent: Percentage, quarters: Int }
+  where 1 < percent <= 100, 1 <= quarters <= 12
 
 // One writer's share of one track.
 pub data Credit {
@@ -48,6 +53,8 @@ pub type AlbumProblem =
   | no_frozen_rates(time.Date)
   | not_a_percent(field: Text, limits: Text)
   | not_dollars(field: Text, from: time.Date)
+  | bad_reserve_quarters
+  | no_reserve_quarters
 
 pub AlbumProblem is Shown {
   fn text(self) -> Text {
@@ -66,6 +73,9 @@ pub AlbumProblem is Shown {
       :not_dollars(field, from) =>
         "in the rate table from {from}, {field} must be below 1, in dollars: "
           + "write 0.131 for 13.1 cents"
+      :bad_reserve_quarters => "the contract's reserve_quarters must be a whole number from 1 to 12"
+      :no_reserve_quarters =>
+        "the contract needs reserve_quarters, since a reserve_percent is above 0"
     }
   }
 }
@@ -130,7 +140,15 @@ pub fn Album.new(entry: AlbumEntry) -> Album {
 
   claim if succeeds { has_right_units(entry) }
 
+  claim if succeeds { has_valid_reserves(entry) }
+  claim if succeeds {
+    every i, listed in entry.editions {
+      is_reserve_of(result.editions[i].reserve, listed, entry.contract)
+    }
+  }
+
   refuse_wrong_units(entry)
+  refuse_bad_reserves(entry)
 
   refuse_repeats("the rate table from", entry.rate_tables.map(each => "{each.from}"))
   refuse_repeats("the writer", entry.writers.map(writer => writer.name))
@@ -170,6 +188,11 @@ pub fn Album.new(entry: AlbumEntry) -> Album {
     frozen_rates: frozen_rates_of(entry),
     editions: exceptions.apply(entry.exceptions, covers, editions),
   }
+}
+
+// Whether any `reserve_percent` is above 0, even one that every edition replaces.
+pub fn Album.has_reserves(self) -> Bool {
+  @contract.reserve_percent > 0 or @editions.any(edition => edition.reserve is not none)
 }
 
 // The shares of these tracks as the clerk entered them, before any exception.
@@ -231,6 +254,28 @@ spec fn has_right_units(entry: AlbumEntry) -> Bool {
     }
 }
 
+spec fn has_valid_reserves(entry: AlbumEntry) -> Bool {
+  contract = entry.contract
+  (contract.reserve_quarters is none
+      or (contract.reserve_quarters is some(some(quarters)) and 1 <= quarters <= 12))
+    and can_hold(contract, contract.reserve_percent)
+    and every listed in entry.editions {
+      listed.reserve_percent is none
+        or (listed.reserve_percent is some(some(percent)) and can_hold(contract, percent))
+    }
+}
+
+spec fn can_hold(contract: Contract, percent: Percentage) -> Bool {
+  percent == 0 or (1 < percent <= 100 and contract.reserve_quarters is not none)
+}
+
+// An edition holds its own percent, or else the contract's, for the contract's number of quarters.
+spec fn is_reserve_of(reserve: ReserveTerms?, listed: EditionEntry, contract: Contract) -> Bool {
+  percent = if listed.reserve_percent is some(some(own)) { own } else { contract.reserve_percent }
+  terms = reserve else return percent == 0
+  terms.percent == percent and contract.reserve_quarters == some(some(terms.quarters))
+}
+
 spec fn is_as_entered(credits_by_track: Map<Text, List<Credit>>, entry: AlbumEntry) -> Bool {
   every title, credits in credits_by_track {
     credits == entered_for(entry, title) and is_whole(credits)
@@ -288,7 +333,9 @@ fn edition_of(
   credits_by_track: Map<Text, List<Credit>>,
 ) -> Edition {
   proved require is_as_entered(credits_by_track, entry)
+  proved require has_valid_reserves(entry) and entry.editions.has(listed)
   claim if succeeds { result.name == listed.name }
+  claim if succeeds { is_reserve_of(result.reserve, listed, entry.contract) }
   claim if succeeds {
     result.cap_songs == (listed.cap_songs else entry.contract.cap_songs)
   }
@@ -308,7 +355,21 @@ fn edition_of(
     credits.extend(credits_by_track.get(title) else fail AlbumProblem.unknown(what, title))
   }
 
-  Edition { name: listed.name, cap_songs: listed.cap_songs else entry.contract.cap_songs, credits }
+  Edition {
+    name: listed.name,
+    cap_songs: listed.cap_songs else entry.contract.cap_songs,
+    reserve: reserve_of(listed, entry),
+    credits,
+  }
+}
+
+fn reserve_of(listed: EditionEntry, entry: AlbumEntry) -> ReserveTerms? {
+  proved require has_valid_reserves(entry) and entry.editions.has(listed)
+
+  contract = entry.contract
+  some(some(quarters)) = contract.reserve_quarters else return none
+  percent = if listed.reserve_percent is some(some(own)) { own } else { contract.reserve_percent }
+  if percent > 0 { ReserveTerms { percent, quarters } } else { none }
 }
 
 fn refuse_unlisted(tracks: [Track], editions: [EditionEntry]) {
@@ -368,6 +429,31 @@ fn refuse_wrong_units(entry: AlbumEntry) {
 }
 
 fn looks_like_a_fraction(percent: Percent?) -> Bool { percent is some(given) and 0 < given <= 1 }
+
+fn refuse_bad_reserves(entry: AlbumEntry) {
+  claim succeeds == has_valid_reserves(entry)
+
+  contract = entry.contract
+  if contract.reserve_quarters is some(given) and given is not some(1..=12) {
+    fail AlbumProblem.bad_reserve_quarters
+  }
+
+  refuse_bad_reserve("the contract's reserve_percent", contract.reserve_percent, contract)
+  for listed in entry.editions {
+    if listed.reserve_percent is some(given) {
+      refuse_bad_reserve("on the edition \"{listed.name}\", reserve_percent", given, contract)
+    }
+  }
+}
+
+fn refuse_bad_reserve(field: Str, given: Percentage?, contract: Contract) {
+  if given == 0 { return }
+  if not (given is some(percent) and 1 < percent <= 100) {
+    fail AlbumProblem.not_a_percent(field, "0, or above 1 and at most 100")
+  }
+
+  if contract.reserve_quarters is none { fail AlbumProblem.no_reserve_quarters }
+}
 
 fn refuse_repeats(what: Str, names: [Text]) {
   claim succeeds == names.all_distinct(name => name)

@@ -215,3 +215,46 @@ test "a writer's share may be tiny" {
 
   expect answer == "accepted"
 }
+
+test "an edition's reserve_percent replaces the contract's" {
+  var entry = small_album()
+  entry.contract.reserve_quarters = 2
+  entry.editions[1].reserve_percent = 50
+  expect Album.new(entry).editions.map(edition => edition.reserve)
+    == [none, ReserveTerms { percent: 50, quarters: 2 }]
+
+  entry.contract.reserve_percent = 25
+  entry.editions[1].reserve_percent = 0
+  expect Album.new(entry).editions.map(edition => edition.reserve)
+    == [ReserveTerms { percent: 25, quarters: 2 }, none]
+}
+
+test "a reserve_percent is 0, or above 1 and at most 100, and then needs reserve_quarters" {
+  figure = each("-25", "0", "0.25", "1", "1.0001", "100", "100.0001")
+  (is_on_edition, has_quarters) = (each(false, true), each(false, true))
+  percent = Percentage.read(figure) else panic("that's a percent")
+  answer = refusal(entry => {
+    if has_quarters { entry.contract.reserve_quarters = 2 }
+    if is_on_edition {
+      entry.editions[1].reserve_percent = percent
+    } else {
+      entry.contract.reserve_percent = percent
+    }
+  })
+
+  place = if is_on_edition { `on the edition "Deluxe",` } else { "the contract's" }
+  expect answer == match figure {
+    "0" => "accepted"
+    "1.0001" | "100" if has_quarters => "accepted"
+    "1.0001" | "100" => "the contract needs reserve_quarters, since a reserve_percent is above 0"
+    else => "{place} reserve_percent must be 0, or above 1 and at most 100: write 75 for 75%"
+  }
+}
+
+test "reserve_quarters is from 1 to 12, even if nothing is held" {
+  expect refusal(entry => entry.contract.reserve_quarters = 1) == "accepted"
+  expect refusal(entry => entry.contract.reserve_quarters = 12) == "accepted"
+  quarters = each(-1, 0, 13)
+  expect refusal(entry => entry.contract.reserve_quarters = quarters)
+    == "the contract's reserve_quarters must be a whole number from 1 to 12"
+}

@@ -37,6 +37,10 @@ pub data Contract {
   rate_date: time.Date? = none,
   // Whether the artist's long songs earn by the minute, as outside writers' do.
   pays_long_songs: Bool = false,
+  // The percent of each quarter's shipped copies that's held in reserve against returns.
+  reserve_percent: Percentage = 0,
+  // How many quarters they're held for. A null is `some(none)`, so that it can be refused.
+  reserve_quarters: Int?? = none,
 }
 
 // `controlled` has no default, since a wrong guess would cut an outside writer's pay.
@@ -46,7 +50,14 @@ pub data Track { title: Name, length: Length, shares: List<Share> }
 pub data Share { writer: Name, percent: SharePercent }
 
 // `tracks` are titles. `cap_songs` replaces the contract's, as for a deluxe edition or a single.
-pub data EditionEntry { name: Name, tracks: List<Name>, cap_songs: Count? = none }
+pub data EditionEntry {
+  name: Name,
+  tracks: List<Name>,
+  cap_songs: Count? = none,
+  // Replaces the contract's, as for downloads. A null is `some(none)`, and is refused, since it
+  // could mean either no reserve or the contract's.
+  reserve_percent: Percentage?? = none,
+}
 
 pub type EditionNames = List<Name>
   where it.size > 0, "can't be empty: leave it out to mean every edition"

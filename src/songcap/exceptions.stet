@@ -96,6 +96,7 @@ pub fn apply(
 spec fn is_negotiated(edition: Edition, entered: Edition, exceptions: [Exception]) -> Bool {
   edition.name == entered.name
     and edition.cap_songs == entered.cap_songs
+    and edition.reserve == entered.reserve
     and has_credits(edition, entered.credits, exceptions)
 }
 

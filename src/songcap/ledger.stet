@@ -34,6 +34,13 @@ pub SaleProblem is Shown {
   }
 }
 
+// Without a quarter, copies that the contract holds in reserve would be paid for at once.
+pub data NeedsQuarter {}
+
+pub NeedsQuarter is Shown {
+  fn text(self) -> LogLine { "a reserve_percent above 0 needs a quarter" }
+}
+
 // Reads a CSV with the columns edition, date and copies.
 pub fn sales_from_csv(text: Str) -> List<Sale> {
   csv.decode<Sale>(text, ',', csv.RecordOptions { trim_cells: true })
@@ -61,9 +68,14 @@ pub fn Ledger.settle(album: Album, sales: [Sale]) -> Ledger {
     }
   }
 
-  // Sales that can be priced are only refused for their size.
-  claim if every sale in sales { can_be_priced(sale, album) } { succeeds or fails TooLarge }
+  claim if album.has_reserves() { fails NeedsQuarter }
 
+  // Otherwise, sales that can be priced are only refused for their size.
+  claim if not album.has_reserves() and (every sale in sales { can_be_priced(sale, album) }) {
+    succeeds or fails TooLarge
+  }
+
+  refuse_reserves(album)
   copies = tally(album, sales)
   tables = album.rate_tables.sorted_by(each => each.from)
   accounts = album.editions.map(edition => account_of(album, edition, tables, copies))
@@ -75,6 +87,10 @@ pub fn Ledger.settle(album: Album, sales: [Sale]) -> Ledger {
   }
 
   Ledger { title: album.title, artist: album.artist, accounts }
+}
+
+pub fn refuse_reserves(album: Album) {
+  if album.has_reserves() { fail NeedsQuarter {} }
 }
 
 // Whether this has a batch for each rate table under which the edition was sold, oldest first, with

@@ -1,3 +1,4 @@
+import ./rates { Percentage }
 import ./samples { date, small_album }
 
 fn settled(rows: Str) -> Ledger {
@@ -53,4 +54,13 @@ test "a cap that's entered as a huge number, to mean no cap, can be settled" {
   sales = sales_from_csv("edition,date,copies\nCD,2021-01-01,100000\n")
   batch = Ledger.settle(Album.new(entry), sales).accounts[0].batches[0]
   expect batch.cap == 7_499_999_992_500 and batch.label_cost == 26_250 and batch.artist_loss() == 0
+}
+
+test "an album with any reserve can't be settled without a quarter" {
+  (in_contract, on_each_edition) = each((25, 25), (25, 0), (0, 25))
+  var entry = small_album()
+  entry.contract.reserve_quarters = 2
+  entry.contract.reserve_percent = Percentage(in_contract)
+  for edit edition in entry.editions { edition.reserve_percent = Percentage(on_each_edition) }
+  expect Ledger.settle(Album.new(entry), []) fails NeedsQuarter {}
 }
