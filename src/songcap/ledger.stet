@@ -7,6 +7,7 @@ import ./album { Album, Edition }
 import ./batch { Batch }
 import ./entries { Name }
 import ./money { TooLarge }
+import ./quarters { Quarter }
 import ./rates { Count, RateTable }
 
 // Net copies of an edition. The date chooses the rate table.
@@ -23,13 +24,18 @@ pub type Ledger {
 // An edition's batches, oldest first. There's one for each rate table under which it has a sale.
 pub data Account { edition: Name, batches: List<Batch> }
 
-pub type SaleProblem = unknown_edition(Text) | no_rates(time.Date)
+pub type SaleProblem =
+  | unknown_edition(Text)
+  | no_rates(time.Date)
+  | too_many_returns(edition: Text, quarter: Quarter)
 
 pub SaleProblem is Shown {
   fn text(self) -> Text {
     match self {
       :unknown_edition(name) => "the album has no edition \"{name}\""
       :no_rates(date) => "no rate table is in force on {date}"
+      :too_many_returns(edition, quarter) =>
+        "more copies of \"{edition}\" were returned than shipped by the end of {quarter}"
     }
   }
 }

@@ -4,9 +4,11 @@ import time
 import ./album { Album }
 import ./batch { Batch }
 import ./entries { AlbumEntry, Contract, EditionEntry, Share, Track, Writer }
+import ./quarters { Quarter }
 import ./rates { Length, RateTable }
 
 pub fn date(text: Str) -> time.Date { time.Date.read(text) else panic("that's a date") }
+pub fn quarter(text: Str) -> Quarter { Quarter.read(text) else panic("that's a quarter") }
 
 pub fn small_album() -> AlbumEntry {
   AlbumEntry {
