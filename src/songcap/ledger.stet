@@ -7,8 +7,10 @@ import ./album { Album, Edition }
 import ./batch { Batch }
 import ./entries { Name }
 import ./money { TooLarge }
+import ./movements { Movement }
 import ./quarters { Quarter }
 import ./rates { Count, RateTable }
+import ./reserves { Closing, Counts }
 
 // Net copies of an edition. The date chooses the rate table.
 pub data Sale { edition: Name, date: time.Date, copies: Count }
@@ -17,12 +19,15 @@ pub Sale is csv.Csv
 pub type Ledger {
   pub readonly title: Name,
   pub readonly artist: Name,
+  // The quarter that's paid, or none if the sales are paid all at once.
+  pub readonly quarter: Quarter?,
   // One for each of the album's editions, in their order.
   pub readonly accounts: List<Account>,
 }
 
-// An edition's batches, oldest first. There's one for each rate table under which it has a sale.
-pub data Account { edition: Name, batches: List<Batch> }
+// An edition's batches, oldest first. There's one for each rate table under which it has a sale, or
+// in a quarter, payable copies. Only a quarter has `counts`.
+pub data Account { edition: Name, batches: List<Batch>, counts: Counts? = none }
 
 pub type SaleProblem =
   | unknown_edition(Text)
@@ -92,7 +97,49 @@ pub fn Ledger.settle(album: Album, sales: [Sale]) -> Ledger {
     counts_each_copy_once(account, album, album.editions[i], sales)
   }
 
-  Ledger { title: album.title, artist: album.artist, accounts }
+  Ledger { title: album.title, artist: album.artist, quarter: none, accounts }
+}
+
+// Settles the copies that are payable in one quarter. `rows` are the album's whole history.
+pub fn Ledger.settle_quarter(album: Album, rows: [Movement], quarter: Quarter) -> Ledger {
+  claim if succeeds {
+    result.quarter == quarter and result.accounts.size == album.editions.size
+  }
+
+  claim if succeeds {
+    timelines = movements.follow(album, rows, quarter)
+    every i, account in result.accounts {
+      account.pays(album, album.editions[i], timelines[i].last)
+    }
+  }
+
+  timelines = movements.follow(album, rows, quarter)
+  var accounts = List<Account>()
+  for i, edition in album.editions {
+    accounts.push(Account.settle(album, edition, timelines[i].last))
+  }
+
+  Ledger { title: album.title, artist: album.artist, quarter, accounts }
+}
+
+// Settles an edition's payable copies in one quarter.
+internal fn Account.settle(album: Album, edition: Edition, closing: Closing) -> Account {
+  claim if succeeds { result.pays(album, edition, closing) }
+
+  batches = closing.payable.map(lot => Batch.settle(album, edition, lot.rates, lot.copies))
+  Account { edition: edition.name, batches, counts: closing.counts }
+}
+
+// Whether this has a batch for each of the quarter's payable lots, priced as the album says.
+pub spec fn Account.pays(self, album: Album, edition: Edition, closing: Closing) -> Bool {
+  @edition == edition.name
+    and @counts == closing.counts
+    and @batches.size == closing.payable.size
+    and every i, batch in @batches {
+      batch.rates == closing.payable[i].rates
+        and batch.copies == closing.payable[i].copies
+        and batch.is_priced_for(album, edition)
+    }
 }
 
 pub fn refuse_reserves(album: Album) {

@@ -7,9 +7,12 @@ import ./batch { Batch }
 import ./covers
 import ./entries { AlbumEntry, EditionEntry, Exception, Share, Track, Writer }
 import ./exceptions { ExceptionProblem }
-import ./ledger { Account, Ledger, Sale }
+import ./ledger { Account, Ledger, Sale, SaleProblem }
+import ./movements { Movement }
+import ./quarters { Quarter }
 import ./rates { RateTable }
-import ./sketches { AlbumSketch, ExceptionSketch, SaleSketch }
+import ./reserves { Counts }
+import ./sketches { AlbumSketch, ExceptionSketch, HistorySketch, SaleSketch }
 import ./statements
 
 // 100 percent, in a percentage's units.
@@ -263,5 +266,101 @@ test "an album is settled as the model says" (
 
     check_statements(accounts[at], lots)
     check_covers(batches, lots, edition)
+  }
+}
+
+// One unpaid copy. `age` is how many quarters ago it shipped.
+data Disc { shipped_on: time.Date, age: Int }
+
+data Period { quarter: Quarter, counts: Counts, lots: List<Lot> }
+
+// Follows each copy of an edition. It stops short of a quarter that ends with more returned than
+// shipped.
+fn periods_of(entry: AlbumEntry, edition: EditionEntry, rows: [Movement]) -> List<Period> {
+  var percent = entry.contract.reserve_percent
+  if edition.reserve_percent is some(some(own)) { percent = own }
+
+  var periods = List<Period>(), unpaid = List<Disc>(), carried = 0, net = 0
+  for quarter in sketches.history_quarters() {
+    own = rows.filter(
+      row => row.edition == edition.name
+        and "{row.date.year}-Q{(row.date.month + 2) / 3}" == "{quarter}"
+    )
+    net += own.sum(row => row.copies)
+    if net < 0 { break }
+
+    for row in own.sorted_by(row => row.date) {
+      for _ in 0..row.copies { unpaid.push(Disc { shipped_on: row.date, age: 0 }) }
+      for _ in row.copies..0 { carried += 1 }
+    }
+
+    while carried > 0 and unpaid.size > 0 {
+      _ = unpaid.remove(0)
+      carried -= 1
+    }
+
+    released = unpaid.filter(disc => entry.contract.reserve_quarters == some(some(disc.age)))
+    fresh = unpaid.filter(disc => disc.age == 0)
+    unpaid.retain(disc => not released.has(disc) and not fresh.has(disc))
+
+    var payable = copy released
+    for _, discs in fresh.group_by(disc => rates_on(entry, disc.shipped_on).from) {
+      held = discs.size * percent.units / whole
+      unpaid.extend(discs[..held])
+      payable.extend(discs[held..])
+    }
+
+    counts = Counts {
+      shipped: own.sum(row => max(row.copies, 0)),
+      returned: own.sum(row => max(-row.copies, 0)),
+      held: unpaid.count(disc => disc.age == 0),
+      released: released.size,
+      payable: payable.size,
+      in_reserve: unpaid.size,
+      returns_carried: carried,
+    }
+
+    sales = payable.map(disc => Sale { edition: edition.name, date: disc.shipped_on, copies: 1 })
+    periods.push(Period { quarter, counts, lots: lots_of(entry, edition, sales) })
+    for edit disc in unpaid { disc.age += 1 }
+  }
+
+  periods
+}
+
+fn check_quarter(account: Account, period: Period, edition: EditionEntry) {
+  expect account.edition == edition.name and account.counts == period.counts
+  expect account.batches.size == period.lots.size
+  for i, lot in period.lots { check_batch(account.batches[i], lot) }
+  check_statements(account, period.lots)
+  check_covers(account.batches, period.lots, edition)
+}
+
+test "each quarter is paid as the model says" (
+  sketch: AlbumSketch,
+  proposals: List<ExceptionSketch>,
+  past: HistorySketch,
+) {
+  var entry = sketch.entry()
+  negotiate(edit entry, proposals)
+  past.add_terms(edit entry)
+  album = Album.new(entry)
+  rows = past.rows()
+  periods = entry.editions.map(edition => periods_of(entry, edition, rows))
+
+  for step, quarter in sketches.history_quarters() {
+    if periods.find_where(each => each.size <= step) is some(at) {
+      (name, first_bad) = (entry.editions[at].name, sketches.history_quarters()[periods[at].size])
+      expect Ledger.settle_quarter(album, rows, quarter) fails SaleProblem.too_many_returns(
+        name, first_bad,
+      )
+      continue
+    }
+
+    settled = Ledger.settle_quarter(album, rows, quarter)
+    expect settled.quarter == quarter and settled.accounts.size == entry.editions.size
+    for at, edition in entry.editions {
+      check_quarter(settled.accounts[at], periods[at][step], edition)
+    }
   }
 }

@@ -1,9 +1,12 @@
 // Turns generated values into an album's entries. Names come from small sets, so that writers,
 // editions, exceptions and sales often overlap.
+import time
 import ./entries {
   AlbumEntry, Contract, EditionEntry, EditionNames, Exception, Share, Track, Writer,
 }
 import ./ledger { Sale }
+import ./movements { Movement }
+import ./quarters { Quarter }
 import ./rates { Length, Millionths, Percentage, Rate, RateTable }
 import ./samples { date }
 
@@ -167,6 +170,69 @@ pub fn ExceptionSketch.exception(self, tracks: [Track]) -> Exception {
 
 pub fn SaleSketch.sale(self) -> Sale {
   Sale { edition: @edition.name, date: date(@day.text), copies: @copies }
+}
+
+// Counts the months from October 2024.
+type Month = Int where 0 <= it < 18
+type QuartersHeld = Int where 1 <= it <= 12
+
+// These are few, so that a model can follow each copy.
+type FewCopies = Int where 0 <= it <= 60
+
+// A shipment, and the copies that came back some months later. Those may be more than it had.
+data Consignment {
+  edition: Format,
+  month: Month,
+  is_month_end: Bool,
+  copies: FewCopies,
+  returned: (Month, WholePercent)?,
+}
+
+pub data HistorySketch {
+  percent: UpToAll,
+  own_percents: [UpToAll?; 3],
+  quarters_held: QuartersHeld,
+  // Each starts in the middle of its month, and so of a quarter.
+  new_tables: [Month; 3],
+  consignments: List<Consignment>,
+}
+
+fn day_in(month: Int, day: Int) -> time.Date {
+  date("2024-10-01").with_day(day).plus_months(month) else panic("that's long before 9999")
+}
+
+pub fn HistorySketch.add_terms(self, edit entry: AlbumEntry) {
+  entry.contract.reserve_percent = @percent.percentage()
+  entry.contract.reserve_quarters = @quarters_held
+  for at, own in @own_percents {
+    if own is some(percent) { entry.editions[at].reserve_percent = percent.percentage() }
+  }
+
+  for month in Set.of(@new_tables) {
+    per_song = Millionths.units(130_000 + month * 1000)
+    entry.rate_tables.push(RateTable { from: day_in(month, 15), per_song, per_minute: 0.03 })
+  }
+}
+
+pub fn HistorySketch.rows(self) -> List<Movement> {
+  var rows = List<Movement>()
+  for each in @consignments {
+    edition = each.edition.name
+    day = if each.is_month_end { 31 } else { 1 }
+    rows.push(Movement { edition, date: day_in(each.month, day), copies: each.copies })
+    if each.returned is some((later, percent)) {
+      copies = -(each.copies * percent / 100)
+      rows.push(Movement { edition, date: day_in(each.month + later, day), copies })
+    }
+  }
+
+  rows
+}
+
+// From the quarter before a sketch's first row, to the one after its last release.
+pub fn history_quarters() -> List<Quarter> {
+  first = samples.quarter("2024-Q3")
+  List.filled_by(20, at => Quarter { index: first.index + at })
 }
 
 fn Fraction.percentage(self) -> Percentage { Percentage.units(@percent * 10_000 + @rest) }
