@@ -8,9 +8,12 @@ import cli
 import io
 import system
 import ./songcap/album { Album }
-import ./songcap/ledger { Ledger }
+import ./songcap/ledger { Ledger, NeedsQuarter }
 import ./songcap/money { TooLarge }
+import ./songcap/movements
+import ./songcap/quarters { Quarter }
 import ./songcap/reports/cover_costs
+import ./songcap/reports/layout
 import ./songcap/reports/publishers
 import ./songcap/reports/summary
 import ./songcap/statements
@@ -19,17 +22,22 @@ import ./songcap/statements
 // file, and SALES is a CSV with the columns edition, date and copies.
 type Command =
   // show how each edition fits under its cap
-  | summary(album: cli.File, sales: cli.File)
+  | summary(album: cli.File, sales: cli.File, Period)
   // print each edition's publisher statements
-  | statements(album: cli.File, sales: cli.File, Recipient)
+  | statements(album: cli.File, sales: cli.File, Period, Recipient)
   // show what each cover song cost the artist
-  | covers(album: cli.File, sales: cli.File)
+  | covers(album: cli.File, sales: cli.File, Period)
+
+data Period {
+  quarter: Quarter?,  // pay only this quarter, such as 2026-Q2, from the whole history in SALES
+}
 
 data Recipient {
   publisher: Text?,  // print only this publisher's
 }
 
 Command is cli.Cli
+Period is cli.Cli { quarter as "--quarter QUARTER" }
 Recipient is cli.Cli { publisher as "--publisher NAME" }
 
 // Why there's no report, in words for the clerk.
@@ -39,7 +47,7 @@ Refused is Shown {
   fn text(self) -> Text { @message }
 }
 
-fn settle(album_file: cli.File, sales_file: cli.File) -> Ledger {
+fn settle(album_file: cli.File, sales_file: cli.File, period: Period) -> Ledger {
   album_json = io.read(album_file.path()) catch e { fail Refused { message: e.unquoted() } }
   sales_csv = io.read_text(sales_file.path()) catch e { fail Refused { message: e.unquoted() } }
 
@@ -47,17 +55,25 @@ fn settle(album_file: cli.File, sales_file: cli.File) -> Ledger {
     fail Refused { message: "{album_file.text()}: {e}" }
   }
 
-  // This comes before the sales are read, or a return among them would get the blame.
-  ledger.refuse_reserves(album) catch e {
-    fail Refused { message: "{album_file.text()}: {e}: give one with --quarter" }
-  }
-
-  Ledger.settle(album, ledger.sales_from_csv(sales_csv)) catch e {
+  ledger_for(period, album, sales_csv) catch e {
     match e {
+      NeedsQuarter(why) => fail Refused {
+        message: "{album_file.text()}: {why}: give one with --quarter",
+      }
       TooLarge(too_large) => fail too_large  // Either file may be the cause.
       else => fail Refused { message: "{sales_file.text()}: {e}" }
     }
   }
+}
+
+fn ledger_for(period: Period, album: Album, sales_csv: Str) -> Ledger {
+  if period.quarter is some(quarter) {
+    return Ledger.settle_quarter(album, movements.from_csv(sales_csv), quarter)
+  }
+
+  // This comes before the sales are read, or a return among them would get the blame.
+  ledger.refuse_reserves(album)
+  Ledger.settle(album, ledger.sales_from_csv(sales_csv))
 }
 
 fn statements_text(settled: Ledger, recipient: Recipient) -> Text {
@@ -65,7 +81,9 @@ fn statements_text(settled: Ledger, recipient: Recipient) -> Text {
   if recipient.publisher is some(name) {
     chosen.retain(statement => statement.publisher == name)
     if chosen.is_empty() {
-      fail Refused { message: "these sales have no statement for \"{name}\"" }
+      fail Refused {
+        message: "these sales have no statement for \"{name}\"{layout.in_quarter(settled)}",
+      }
     }
   }
 
@@ -74,9 +92,10 @@ fn statements_text(settled: Ledger, recipient: Recipient) -> Text {
 
 fn report(command: Command) -> Text {
   match command {
-    :summary(album, sales) => summary.text(settle(album, sales))
-    :statements(album, sales, recipient) => statements_text(settle(album, sales), recipient)
-    :covers(album, sales) => cover_costs.text(settle(album, sales))
+    :summary(album, sales, period) => summary.text(settle(album, sales, period))
+    :statements(album, sales, period, recipient) =>
+      statements_text(settle(album, sales, period), recipient)
+    :covers(album, sales, period) => cover_costs.text(settle(album, sales, period))
   }
 }
 

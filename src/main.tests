@@ -3,6 +3,8 @@ import server/scenarios { CommandResult, run_command, write_file }
 
 const album_json: Str = embed "../sample/album.json"
 const sales_csv: Str = embed "../sample/sales.csv"
+const reserves_json: Str = embed "../sample/album_with_reserves.json"
+const returns_csv: Str = embed "../sample/sales_with_returns.csv"
 const expected_summary: Str = embed "../test/expected/summary.txt"
 const expected_statements: Str = embed "../test/expected/statements.txt"
 const expected_covers: Str = embed "../test/expected/covers.txt"
@@ -10,7 +12,12 @@ const expected_covers: Str = embed "../test/expected/covers.txt"
 with scenarios
 
 fn with_sample(scene: fn()) {
-  files = [("album.json", album_json), ("sales.csv", sales_csv)]
+  files = [
+    ("album.json", album_json),
+    ("sales.csv", sales_csv),
+    ("reserves.json", reserves_json),
+    ("returns.csv", returns_csv),
+  ]
   scenarios.run(main, autostart: false, files: files.map(x => (x.0, x.1.bytes)), scene)
 }
 
@@ -38,7 +45,12 @@ fn expect_every_command_refuses(album_text: Str, message: Str) {
 // Expects an album to be accepted, and returns its summary's lines without their padding.
 fn summary_of(album_text: Str) -> List<Text> {
   write_file("changed.json", album_text)
-  printed = run_command("summary changed.json sales.csv")
+  lines_of("summary changed.json sales.csv")
+}
+
+// Expects a command to succeed, and returns its lines without their padding.
+fn lines_of(command: Str) -> List<Text> {
+  printed = run_command(command)
   expect printed.stderr == "" and printed.exit_code == 0
   printed.stdout.lines().map(line => line.words().list().join(" "))
 }
@@ -385,5 +397,160 @@ test "without a quarter, a reserve is refused, and one of 0 changes nothing" {
     expect_every_command_refuses(with_reserves(), message)
     write_file("sales.csv", sales_csv + "CD,2026-06-30,-4000\n")
     expect_every_command_refuses(with_reserves(), message)
+  })
+}
+
+const quarterly_reports: List<Text> = ["summary", "statements", "covers"]
+
+fn quarterly(report: Str, quarter: Str) -> Text {
+  "{report} reserves.json returns.csv --quarter {quarter}"
+}
+
+fn every_report_for(quarter: Str) -> List<List<Text>> {
+  quarterly_reports.map(name => lines_of(quarterly(name, quarter)))
+}
+
+test "a quarter's reports are the same without the later rows" {
+  with_sample(() => {
+    reports = every_report_for("2025-Q4")
+    expect reports[0].last() == "Total 14,843.13 14,843.13 0.00 2,886.00"
+
+    write_file(
+      "returns.csv",
+      returns_csv.lines().filter(row => not row.contains("2026")).join("\n"),
+    )
+    expect every_report_for("2025-Q4") == reports
+  })
+}
+
+test "released copies are paid under the table that they shipped under" {
+  with_sample(() => {
+    lines = lines_of(quarterly("summary", "2026-Q2"))
+    expect lines.filter(line => line.contains(":")) == [
+      "CD: 6,000 copies under the rate table from 2025-01-01",
+      "CD: 2,250 copies under the rate table from 2026-01-01",
+      "Deluxe LP: no payable copies",
+      "Single: no payable copies",
+    ]
+    expect paid_on(lines, "Ida Sorrel") == ["762.00", "294.75"]
+    expect lines.last() == "Total 3,929.06 3,929.06 0.00 815.70"
+  })
+}
+
+test "an edition is paid for its released copies in a quarter in which it has no rows" {
+  with_sample(() => {
+    expect lines_of(quarterly("covers", "2026-Q3")).first_items(11) == [
+      "What the covers on Night Bus cost Mara Quill in 2026-Q3",
+      "",
+      "CD: no payable copies",
+      "",
+      "Deluxe LP: the cap cost the artist 769.01, of which covers caused 769.01",
+      "Cover Paid to writers Cost to artist Saved if dropped",
+      "Paper Moonlight 327.50 208.23 327.50",
+      "The Long River 504.00 320.45 504.00",
+      "Winter Waltz 378.00 240.33 378.00",
+      "",
+      "Single: no payable copies",
+    ]
+  })
+}
+
+test "a quarter with nothing payable has no statements, and totals of nothing" {
+  quarter = each("0000-Q1", "2025-Q3", "2027-Q1")
+  with_sample(() => {
+    reports = every_report_for(quarter)
+    expect reports.all(lines => lines[0].contains(quarter))
+    expect reports[0].last() == "Total 0.00 0.00 0.00 0.00"
+    expect reports[1] == ["There are no payable copies in {quarter}, so there are no statements."]
+    expect reports[2].has("All editions: no payable copies")
+    expect run_command(quarterly("statements", quarter) + " --publisher 'Harbor Music'")
+      == refused("these sales have no statement for \"Harbor Music\" in {quarter}")
+  })
+}
+
+test "a rate table may start in the middle of a quarter" {
+  with_sample(() => {
+    one_quarter = with_reserves(`"reserve_percent": 25, "reserve_quarters": 1`)
+    write_file("reserves.json", one_quarter.replace("2026-01-01", "2026-02-01"))
+    write_file(
+      "returns.csv",
+      """
+        edition,date,copies
+        CD,2026-01-31,1003
+        CD,2026-02-01,1003
+        CD,2026-03-31,-100
+        CD,2026-04-01,400
+        CD,2026-05-01,-200
+        """,
+    )
+    for (quarter, first, second, paid) in [
+      ("2026-Q1", 678, 753, "681.52"),
+      ("2026-Q2", 25, 550, "273.85"),
+    ] {
+      lines = lines_of(quarterly("summary", quarter))
+      expect lines.filter(line => line.starts_with("CD:")) == [
+        "CD: {first} copies under the rate table from 2025-01-01",
+        "CD: {second} copies under the rate table from 2026-02-01",
+      ]
+      expect lines.any(line => line.starts_with("Total {paid} "))
+    }
+  })
+}
+
+test "returns are taken with no reserve too, but only with a quarter" {
+  with_sample(() => {
+    expect lines_of("summary album.json returns.csv --quarter 2026-Q1").last()
+      == "Total 9,172.00 8,572.50 599.50 3,324.50"
+    for quarter in ["2026-Q2", "2026-Q3", "2026-Q4"] {
+      expect lines_of("summary album.json returns.csv --quarter {quarter}")
+        .has("CD: no payable copies")
+    }
+
+    expect run_command("summary album.json returns.csv")
+      == refused("returns.csv: copies: can't be negative, on line 8")
+  })
+}
+
+test "more returned than shipped is refused from that quarter on, and an unknown edition in any" {
+  with_sample(() => {
+    before = every_report_for("2025-Q4")
+    write_file("returns.csv", returns_csv + "Single,2026-03-31,-2501\n")
+    expect every_report_for("2025-Q4") == before
+    for name in quarterly_reports {
+      for quarter in ["2026-Q1", "2026-Q2"] {
+        expect run_command(quarterly(name, quarter)) == refused(
+          `returns.csv: more copies of "Single" were returned than shipped by the end of 2026-Q1`
+        )
+      }
+    }
+
+    write_file("returns.csv", returns_csv + "Tape,2027-01-01,5\n")
+    for name in quarterly_reports {
+      expect run_command(quarterly(name, "2025-Q4"))
+        == refused(`returns.csv: the album has no edition "Tape"`)
+    }
+  })
+}
+
+test "every copy may be held for twelve quarters" {
+  with_sample(() => {
+    write_file(
+      "reserves.json",
+      with_reserves(`"reserve_percent": 100, "reserve_quarters": 12`, "100"),
+    )
+    expect lines_of(quarterly("summary", "2025-Q4")).last() == "Total 0.00 0.00 0.00 0.00"
+    expect lines_of(quarterly("summary", "2028-Q4"))
+      .has("CD: 24,000 copies under the rate table from 2025-01-01")
+  })
+}
+
+test "--quarter in any other form, or given twice, is a wrong command line" {
+  given = each("2026-Q5", "2026-q2", "2026-04-01", "''", "", "2026-Q2 --quarter 2026-Q2")
+  with_sample(() => {
+    for name in quarterly_reports {
+      printed = run_command(quarterly(name, given))
+      expect printed.exit_code == 2 and printed.stdout == ""
+      expect printed.stderr.contains("--quarter")
+    }
   })
 }

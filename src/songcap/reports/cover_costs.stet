@@ -12,15 +12,19 @@ const legend = """
   """
 
 pub fn text(ledger: Ledger) -> Text {
-  var blocks: List<Text> = ["What the covers on {ledger.title} cost {ledger.artist}\n"]
-  for account in ledger.accounts { blocks.push(section(account.edition, account.batches)) }
-  blocks.push(section("All editions", ledger.accounts.flat_map(account => account.batches)))
+  when = layout.in_quarter(ledger)
+  var blocks: List<Text> = ["What the covers on {ledger.title} cost {ledger.artist}{when}\n"]
+  for account in ledger.accounts {
+    blocks.push(section(ledger, account.edition, account.batches))
+  }
+
+  blocks.push(section(ledger, "All editions", ledger.accounts.flat_map(account => account.batches)))
   blocks.push(legend)
   layout.paragraphs(blocks)
 }
 
-fn section(name: Str, batches: [Batch]) -> Text {
-  if batches.is_empty() { return "{name}: no sales\n" }
+fn section(ledger: Ledger, name: Str, batches: [Batch]) -> Text {
+  if batches.is_empty() { return "{name}: {layout.nothing_to_pay(ledger)}\n" }
 
   loss = money.total(batches.map(batch => batch.artist_loss()))
   heading = "{name}: the cap cost the artist {dollars(loss)}"

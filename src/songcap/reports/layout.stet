@@ -1,6 +1,7 @@
 // How the reports write numbers, headings and tables.
 import unicode { Align }
 import ../batch { Batch }
+import ../ledger { Ledger }
 import ../money { Usd }
 import ../rates { Percent, Price }
 
@@ -23,6 +24,16 @@ pub fn price(value: Price) -> Text {
 pub fn copies_sold(batch: Batch) -> Text {
   noun = if batch.copies == 1 { "copy" } else { "copies" }
   "{batch.copies.with_commas()} {noun} under the rate table from {batch.rates.from}"
+}
+
+// Returns the end of a sentence, as in " in 2026-Q2", or nothing if there's no quarter.
+pub fn in_quarter(ledger: Ledger) -> Text {
+  if ledger.quarter is some(quarter) { " in {quarter}" } else { "" }
+}
+
+// What an edition with no batches is said to have.
+pub fn nothing_to_pay(ledger: Ledger) -> Text {
+  if ledger.quarter is none { "no sales" } else { "no payable copies" }
 }
 
 // Lines up the rows. The first `word_columns` are aligned left, and the numbers after them right.

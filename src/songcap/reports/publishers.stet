@@ -4,7 +4,11 @@ import ../statements { Statement }
 import ./layout { dollars }
 
 pub fn text(ledger: Ledger, chosen: [Statement]) -> Text {
-  if chosen.is_empty() { return "There are no sales, so there are no statements.\n" }
+  if chosen.is_empty() {
+    return "There are {layout.nothing_to_pay(ledger)}{layout.in_quarter(ledger)}, "
+      + "so there are no statements.\n"
+  }
+
   layout.paragraphs(chosen.map(statement => statement_text(ledger, statement)))
 }
 
@@ -28,7 +32,7 @@ fn statement_text(ledger: Ledger, statement: Statement) -> Text {
     ])
   }
 
-  "Statement for {statement.publisher}\n"
+  "Statement for {statement.publisher}{layout.in_quarter(ledger)}\n"
     + "{ledger.title} ({statement.edition}), by {ledger.artist}\n"
     + layout.columns(rows, 3)
     + "Total payable: ${dollars(statement.total())}\n"

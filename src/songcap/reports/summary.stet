@@ -6,9 +6,13 @@ import ../money
 import ./layout { dollars }
 
 pub fn text(ledger: Ledger) -> Text {
-  var blocks: List<Text> = ["Songwriting royalties on {ledger.title}, by {ledger.artist}\n"]
+  when = layout.in_quarter(ledger)
+  var blocks: List<Text> = ["Songwriting royalties{when} on {ledger.title}, by {ledger.artist}\n"]
   for account in ledger.accounts {
-    if account.batches.is_empty() { blocks.push("{account.edition}: no sales\n") }
+    if account.batches.is_empty() {
+      blocks.push("{account.edition}: {layout.nothing_to_pay(ledger)}\n")
+    }
+
     for batch in account.batches { blocks.push(batch_text(account.edition, batch)) }
   }
 
