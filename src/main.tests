@@ -8,6 +8,7 @@ const returns_csv: Str = embed "../sample/sales_with_returns.csv"
 const expected_summary: Str = embed "../test/expected/summary.txt"
 const expected_statements: Str = embed "../test/expected/statements.txt"
 const expected_covers: Str = embed "../test/expected/covers.txt"
+const expected_quarter: Str = embed "../test/expected/statements_2026-Q2.txt"
 
 with scenarios
 
@@ -552,5 +553,29 @@ test "--quarter in any other form, or given twice, is a wrong command line" {
       expect printed.exit_code == 2 and printed.stdout == ""
       expect printed.stderr.contains("--quarter")
     }
+  })
+}
+
+test "each of a quarter's statements names it, and shows its edition's counts" {
+  with_sample(() => {
+    command = quarterly("statements", "2026-Q2")
+    expect run_command(command) == CommandResult { stdout: expected_quarter }
+
+    lines = lines_of(command)
+    expect lines.count(line => line.starts_with("Statement") and line.ends_with("2026-Q2")) == 3
+    expect lines.count(line => line == "3,000 4,000 750 6,000 8,250 2,750 0") == 3
+  })
+}
+
+test "a quarter's statements end with each publisher's total, or just the chosen one's" {
+  with_sample(() => {
+    expect lines_of(quarterly("statements", "2025-Q4")).last_items(3)
+      == ["Quill Songs 4,781.63", "Harbor Music 5,651.50", "Old Oak Publishing 4,410.00"]
+    expect lines_of(quarterly("statements", "2026-Q3")).has("Quill Songs 0.00")
+
+    harbor = lines_of(quarterly("statements", "2025-Q4") + " --publisher 'Harbor Music'")
+    expect harbor.count(line => line.starts_with("Statement for")) == 2
+    expect harbor.last() == "Harbor Music 5,651.50"
+    expect not harbor.any(line => line.contains("Quill Songs") or line.contains("Old Oak"))
   })
 }

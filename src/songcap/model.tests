@@ -336,6 +336,19 @@ fn check_quarter(account: Account, period: Period, edition: EditionEntry) {
   check_covers(account.batches, period.lots, edition)
 }
 
+fn check_publisher_totals(settled: Ledger, lots: [Lot]) {
+  var expected = Map<Text, Int>()
+  for lot in lots {
+    for owed in lot.owed {
+      expected.get_or_insert(owed.stake.writer.publisher, 0) += owed.paid
+    }
+  }
+
+  found = statements.totals(settled.accounts.flat_map(account => statements.for_edition(account)))
+  expect found.map(total => "{total.publisher} {total.amount.units}")
+    == expected.map((publisher, cents) => "{publisher} {cents}")
+}
+
 test "each quarter is paid as the model says" (
   sketch: AlbumSketch,
   proposals: List<ExceptionSketch>,
@@ -362,5 +375,7 @@ test "each quarter is paid as the model says" (
     for at, edition in entry.editions {
       check_quarter(settled.accounts[at], periods[at][step], edition)
     }
+
+    check_publisher_totals(settled, periods.flat_map(each => each[step].lots))
   }
 }

@@ -4,12 +4,16 @@ import ./entries { Name }
 import ./ledger { Account }
 import ./money { Amount }
 import ./rates { Count, RateTable }
+import ./reserves { Counts }
 
 // A payment, with the sales that it's for.
 pub data Line { rates: RateTable, copies: Count, payment: Payment }
 
-// What one publisher is owed for one edition.
-pub data Statement { publisher: Name, edition: Name, lines: List<Line> }
+// What one publisher is owed for one edition. A quarter's statement has the edition's `counts`.
+pub data Statement { publisher: Name, edition: Name, counts: Counts?, lines: List<Line> }
+
+// What one publisher is paid over all editions.
+pub data PublisherTotal { publisher: Name, amount: Amount }
 
 pub fn Statement.total(self) -> Amount {
   spec cents = @lines.sum(line => line.payment.paid.units)
@@ -40,6 +44,7 @@ pub fn for_edition(account: Account) -> List<Statement> {
 
   claim every statement in result {
     statement.edition == account.edition
+      and statement.counts == account.counts
       and statement.lines.size > 0
       and statement.lines
         == every_line(account).filter(line => line.payment.credit.publisher == statement.publisher)
@@ -53,7 +58,37 @@ pub fn for_edition(account: Account) -> List<Statement> {
     by_publisher,
     line => line.payment.paid.units,
   )
-  by_publisher.map((publisher, lines) => Statement { publisher, edition: account.edition, lines })
+  by_publisher.map((publisher, lines) => Statement {
+    publisher,
+    edition: account.edition,
+    counts: account.counts,
+    lines,
+  })
+}
+
+// Returns each publisher's total over these statements, in the order of their first ones.
+pub fn totals(all: [Statement]) -> List<PublisherTotal> {
+  // Each publisher with a statement is listed once, and no other is.
+  claim if succeeds { result.all_distinct(total => total.publisher) }
+  claim if succeeds {
+    every statement in all {
+      any total in result { total.publisher == statement.publisher }
+    }
+  }
+
+  claim if succeeds {
+    every total in result {
+      own = all.filter(statement => statement.publisher == total.publisher)
+      own.size > 0
+        and total.amount.units
+          == own.sum(statement => statement.lines.sum(line => line.payment.paid.units))
+    }
+  }
+
+  all.group_by(statement => statement.publisher).map((publisher, own) => PublisherTotal {
+    publisher,
+    amount: money.total(own.map(statement => statement.total())),
+  })
 }
 
 spec fn every_line(account: Account) -> [Line] {

@@ -30,3 +30,11 @@ test "a total that's too large is refused" {
   expect total_of_huge_periods(1) == 40_000_000_000_000_000
   expect total_of_huge_periods(2) fails TooLarge {}
 }
+
+test "a publisher's total over all editions is refused if it's too large" {
+  all = two_huge_periods()
+    .flat_map(batch => for_edition(Account { edition: "CD", batches: [batch] }))
+  expect totals(all[..1])
+    == [PublisherTotal { publisher: "Big Music", amount: 40_000_000_000_000_000 }]
+  expect totals(all) fails TooLarge {}
+}

@@ -4,6 +4,7 @@ import ../batch { Batch }
 import ../ledger { Ledger }
 import ../money { Usd }
 import ../rates { Percent, Price }
+import ../reserves { Counts }
 
 pub fn dollars(amount: Usd) -> Text { amount.text().with_commas() }
 
@@ -34,6 +35,22 @@ pub fn in_quarter(ledger: Ledger) -> Text {
 // What an edition with no batches is said to have.
 pub fn nothing_to_pay(ledger: Ledger) -> Text {
   if ledger.quarter is none { "no sales" } else { "no payable copies" }
+}
+
+pub const count_headings: List<Text> = [
+  "Shipped", "Returned", "Held", "Released", "Payable", "In reserve", "Returns carried",
+]
+
+pub fn count_cells(counts: Counts) -> List<Text> {
+  [
+    counts.shipped,
+    counts.returned,
+    counts.held,
+    counts.released,
+    counts.payable,
+    counts.in_reserve,
+    counts.returns_carried,
+  ].map(count => count.with_commas())
 }
 
 // Lines up the rows. The first `word_columns` are aligned left, and the numbers after them right.

@@ -9,7 +9,9 @@ pub fn text(ledger: Ledger, chosen: [Statement]) -> Text {
       + "so there are no statements.\n"
   }
 
-  layout.paragraphs(chosen.map(statement => statement_text(ledger, statement)))
+  var blocks = chosen.map(statement => statement_text(ledger, statement))
+  if ledger.quarter is not none { blocks.push(totals_text(ledger, chosen)) }
+  layout.paragraphs(blocks)
 }
 
 fn statement_text(ledger: Ledger, statement: Statement) -> Text {
@@ -34,6 +36,18 @@ fn statement_text(ledger: Ledger, statement: Statement) -> Text {
 
   "Statement for {statement.publisher}{layout.in_quarter(ledger)}\n"
     + "{ledger.title} ({statement.edition}), by {ledger.artist}\n"
+    + counts_text(statement)
     + layout.columns(rows, 3)
     + "Total payable: ${dollars(statement.total())}\n"
+}
+
+fn counts_text(statement: Statement) -> Text {
+  counts = statement.counts else return ""
+  layout.columns([layout.count_headings, layout.count_cells(counts)], 0)
+}
+
+fn totals_text(ledger: Ledger, chosen: [Statement]) -> Text {
+  var rows: List<List<Text>> = [["Publisher", "Total"]]
+  for total in statements.totals(chosen) { rows.push([total.publisher, dollars(total.amount)]) }
+  "Payable over all editions{layout.in_quarter(ledger)}\n" + layout.columns(rows, 1)
 }
