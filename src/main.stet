@@ -5,13 +5,16 @@
 must only panic explicitly
 
 import cli
+import csv
 import io
 import system
 import ./songcap/album { Album }
-import ./songcap/ledger { Ledger, NeedsQuarter }
+import ./songcap/history { History }
+import ./songcap/ledger { Ledger, NeedsQuarter, SaleProblem }
 import ./songcap/money { TooLarge }
 import ./songcap/movements
 import ./songcap/quarters { Quarter }
+import ./songcap/reports/by_quarter
 import ./songcap/reports/cover_costs
 import ./songcap/reports/layout
 import ./songcap/reports/publishers
@@ -27,9 +30,15 @@ type Command =
   | statements(album: cli.File, sales: cli.File, Period, Recipient)
   // show what each cover song cost the artist
   | covers(album: cli.File, sales: cli.File, Period)
+  // show each edition's copies and money, quarter by quarter
+  | history(album: cli.File, sales: cli.File, Cutoff)
 
 data Period {
   quarter: Quarter?,  // pay only this quarter, such as 2026-Q2, from the whole history in SALES
+}
+
+data Cutoff {
+  quarter: Quarter,  // the last quarter to show, such as 2026-Q2
 }
 
 data Recipient {
@@ -38,6 +47,7 @@ data Recipient {
 
 Command is cli.Cli
 Period is cli.Cli { quarter as "--quarter QUARTER" }
+Cutoff is cli.Cli { quarter as "--quarter QUARTER" }
 Recipient is cli.Cli { publisher as "--publisher NAME" }
 
 // Why there's no report, in words for the clerk.
@@ -47,7 +57,15 @@ Refused is Shown {
   fn text(self) -> Text { @message }
 }
 
-fn settle(album_file: cli.File, sales_file: cli.File, period: Period) -> Ledger {
+// Gives `work` the album and the text of the sales, and names the file at fault in any refusal.
+fn with_entries<T: Owned>(
+  album_file: cli.File,
+  sales_file: cli.File,
+  work: fn(
+    Album,
+    Str,
+  ) -> T fails csv.ParseError | csv.RecordError | SaleProblem | NeedsQuarter | TooLarge,
+) -> T {
   album_json = io.read(album_file.path()) catch e { fail Refused { message: e.unquoted() } }
   sales_csv = io.read_text(sales_file.path()) catch e { fail Refused { message: e.unquoted() } }
 
@@ -55,7 +73,7 @@ fn settle(album_file: cli.File, sales_file: cli.File, period: Period) -> Ledger 
     fail Refused { message: "{album_file.text()}: {e}" }
   }
 
-  ledger_for(period, album, sales_csv) catch e {
+  work(album, sales_csv) catch e {
     match e {
       NeedsQuarter(why) => fail Refused {
         message: "{album_file.text()}: {why}: give one with --quarter",
@@ -66,14 +84,22 @@ fn settle(album_file: cli.File, sales_file: cli.File, period: Period) -> Ledger 
   }
 }
 
-fn ledger_for(period: Period, album: Album, sales_csv: Str) -> Ledger {
-  if period.quarter is some(quarter) {
-    return Ledger.settle_quarter(album, movements.from_csv(sales_csv), quarter)
-  }
+fn settle(album_file: cli.File, sales_file: cli.File, period: Period) -> Ledger {
+  with_entries(album_file, sales_file, (album, sales_csv) => {
+    if period.quarter is some(quarter) {
+      return Ledger.settle_quarter(album, movements.from_csv(sales_csv), quarter)
+    }
 
-  // This comes before the sales are read, or a return among them would get the blame.
-  ledger.refuse_reserves(album)
-  Ledger.settle(album, ledger.sales_from_csv(sales_csv))
+    // This comes before the sales are read, or a return among them would get the blame.
+    ledger.refuse_reserves(album)
+    Ledger.settle(album, ledger.sales_from_csv(sales_csv))
+  })
+}
+
+fn history_of(album_file: cli.File, sales_file: cli.File, cutoff: Cutoff) -> History {
+  with_entries(album_file, sales_file, (album, sales_csv) => {
+    History.up_to(album, movements.from_csv(sales_csv), cutoff.quarter)
+  })
 }
 
 fn statements_text(settled: Ledger, recipient: Recipient) -> Text {
@@ -96,6 +122,7 @@ fn report(command: Command) -> Text {
     :statements(album, sales, period, recipient) =>
       statements_text(settle(album, sales, period), recipient)
     :covers(album, sales, period) => cover_costs.text(settle(album, sales, period))
+    :history(album, sales, cutoff) => by_quarter.text(history_of(album, sales, cutoff))
   }
 }
 

@@ -9,6 +9,7 @@ const expected_summary: Str = embed "../test/expected/summary.txt"
 const expected_statements: Str = embed "../test/expected/statements.txt"
 const expected_covers: Str = embed "../test/expected/covers.txt"
 const expected_quarter: Str = embed "../test/expected/statements_2026-Q2.txt"
+const expected_history: Str = embed "../test/expected/history_2027-Q2.txt"
 
 with scenarios
 
@@ -401,7 +402,7 @@ test "without a quarter, a reserve is refused, and one of 0 changes nothing" {
   })
 }
 
-const quarterly_reports: List<Text> = ["summary", "statements", "covers"]
+const quarterly_reports: List<Text> = ["summary", "statements", "covers", "history"]
 
 fn quarterly(report: Str, quarter: Str) -> Text {
   "{report} reserves.json returns.csv --quarter {quarter}"
@@ -457,13 +458,18 @@ test "an edition is paid for its released copies in a quarter in which it has no
 }
 
 test "a quarter with nothing payable has no statements, and totals of nothing" {
-  quarter = each("0000-Q1", "2025-Q3", "2027-Q1")
+  (quarter, paid_so_far) = each(
+    ("0000-Q1", "0.00 0.00 0.00"),
+    ("2025-Q3", "0.00 0.00 0.00"),
+    ("2027-Q1", "27,260.30 26,660.81 599.49"),
+  )
   with_sample(() => {
     reports = every_report_for(quarter)
     expect reports.all(lines => lines[0].contains(quarter))
     expect reports[0].last() == "Total 0.00 0.00 0.00 0.00"
     expect reports[1] == ["There are no payable copies in {quarter}, so there are no statements."]
     expect reports[2].has("All editions: no payable copies")
+    expect reports[3].last() == "All editions Total {paid_so_far}"
     expect run_command(quarterly("statements", quarter) + " --publisher 'Harbor Music'")
       == refused("these sales have no statement for \"Harbor Music\" in {quarter}")
   })
@@ -577,5 +583,59 @@ test "a quarter's statements end with each publisher's total, or just the chosen
     expect harbor.count(line => line.starts_with("Statement for")) == 2
     expect harbor.last() == "Harbor Music 5,651.50"
     expect not harbor.any(line => line.contains("Quill Songs") or line.contains("Old Oak"))
+  })
+}
+
+test "the sample's history, whatever the order of the sales" {
+  with_sample(() => {
+    expect run_command(quarterly("history", "2027-Q2"))
+      == CommandResult { stdout: expected_history }
+
+    var rows = returns_csv.lines()
+    rows[1..].reverse()
+    write_file("returns.csv", rows.join("\n"))
+    expect run_command(quarterly("history", "2027-Q2"))
+      == CommandResult { stdout: expected_history }
+  })
+}
+
+test "the history needs a quarter" {
+  with_sample(() => {
+    printed = run_command("history album.json sales.csv")
+    expect printed.exit_code == 2 and printed.stdout == "" and printed.stderr.contains("--quarter")
+  })
+}
+
+test "with no reserve, returns are carried against later shipments" {
+  with_sample(() => {
+    lines = lines_of("history album.json returns.csv --quarter 2026-Q4")
+    expect lines.filter(line => line.starts_with("CD 2026")) == [
+      "CD 2026-Q1 8,000 0 0 0 8,000 0 0 3,810.00 3,810.00 0.00",
+      "CD 2026-Q2 3,000 4,000 0 0 0 0 1,000 0.00 0.00 0.00",
+      "CD 2026-Q3 3,000 12,000 0 0 0 0 10,000 0.00 0.00 0.00",
+      "CD 2026-Q4 7,001 0 0 0 0 0 2,999 0.00 0.00 0.00",
+    ]
+  })
+}
+
+test "returning all of an edition takes back no pay, and changes no other edition" {
+  with_sample(() => {
+    before = lines_of(quarterly("history", "2027-Q2"))
+    write_file("returns.csv", returns_csv + "Single,2026-03-31,-2500\n")
+    after = lines_of(quarterly("history", "2027-Q2"))
+
+    added = "Single 2026-Q1 0 2,500 0 0 0 0 2,500 0.00 0.00 0.00"
+    expect after.has(added) and after.filter(line => line != added) == before
+  })
+}
+
+test "quarters that each fit are only refused by the history, whose total doesn't" {
+  with_sample(() => {
+    copies = 100_000_000_000_000_000
+    write_file("huge.csv", "edition,date,copies\nCD,2026-01-31,{copies}\nCD,2026-04-30,{copies}\n")
+    _ = lines_of("history album.json huge.csv --quarter 2026-Q1")
+    _ = lines_of("summary album.json huge.csv --quarter 2026-Q2")
+    expect run_command("history album.json huge.csv --quarter 2026-Q2")
+      == refused("the amounts are too large to work out")
   })
 }

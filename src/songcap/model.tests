@@ -7,6 +7,7 @@ import ./batch { Batch }
 import ./covers
 import ./entries { AlbumEntry, EditionEntry, Exception, Share, Track, Writer }
 import ./exceptions { ExceptionProblem }
+import ./history { History, Outlay }
 import ./ledger { Account, Ledger, Sale, SaleProblem }
 import ./movements { Movement }
 import ./quarters { Quarter }
@@ -272,7 +273,7 @@ test "an album is settled as the model says" (
 // One unpaid copy. `age` is how many quarters ago it shipped.
 data Disc { shipped_on: time.Date, age: Int }
 
-data Period { quarter: Quarter, counts: Counts, lots: List<Lot> }
+data Period { quarter: Quarter, has_rows: Bool, counts: Counts, lots: List<Lot> }
 
 // Follows each copy of an edition. It stops short of a quarter that ends with more returned than
 // shipped.
@@ -321,7 +322,8 @@ fn periods_of(entry: AlbumEntry, edition: EditionEntry, rows: [Movement]) -> Lis
     }
 
     sales = payable.map(disc => Sale { edition: edition.name, date: disc.shipped_on, copies: 1 })
-    periods.push(Period { quarter, counts, lots: lots_of(entry, edition, sales) })
+    lots = lots_of(entry, edition, sales)
+    periods.push(Period { quarter, has_rows: own.size > 0, counts, lots })
     for edit disc in unpaid { disc.age += 1 }
   }
 
@@ -347,6 +349,30 @@ fn check_publisher_totals(settled: Ledger, lots: [Lot]) {
   found = statements.totals(settled.accounts.flat_map(account => statements.for_edition(account)))
   expect found.map(total => "{total.publisher} {total.amount.units}")
     == expected.map((publisher, cents) => "{publisher} {cents}")
+}
+
+fn check_outlay(outlay: Outlay, periods: [Period]) {
+  lots = periods.flat_map(period => period.lots)
+  paid = lots.sum(lot => lot.owed.sum(each => each.paid))
+  charge = lots.sum(
+    lot => max(lot.owed.filter(each => each.is_capped()).sum(each => each.paid) - lot.cap, 0)
+  )
+  expect outlay.paid.units == paid and outlay.artist_charge.units == charge
+  expect outlay.label_cost.units == paid - charge
+}
+
+// `periods` has each edition's quarters so far.
+fn check_history(found: History, periods: [List<Period>]) {
+  expect found.editions.size == periods.size
+  for at, each in found.editions {
+    listed = periods[at].filter(period => period.has_rows or period.counts.released > 0)
+    expect each.rows.map(row => (row.quarter, row.counts))
+      == listed.map(period => (period.quarter, period.counts))
+    for i, row in each.rows { check_outlay(row.outlay, listed[i..i + 1]) }
+    check_outlay(each.total, periods[at])
+  }
+
+  check_outlay(found.total, periods.flat_map(each => each))
 }
 
 test "each quarter is paid as the model says" (
@@ -377,5 +403,6 @@ test "each quarter is paid as the model says" (
     }
 
     check_publisher_totals(settled, periods.flat_map(each => each[step].lots))
+    check_history(History.up_to(album, rows, quarter), periods.map(each => copy each[..step + 1]))
   }
 }
