@@ -96,9 +96,7 @@ fn outlay_of(batch: Batch) -> Outlay {
 fn sum_of(parts: [Outlay]) -> Outlay {
   claim if succeeds { result.is_sum_of(parts) }
 
-  Outlay {
-    paid: money.total(parts.map(part => part.paid)),
-    label_cost: money.total(parts.map(part => part.label_cost)),
-    artist_charge: money.total(parts.map(part => part.artist_charge)),
-  }
+  label_cost = money.total(parts.map(part => part.label_cost))
+  artist_charge = money.total(parts.map(part => part.artist_charge))
+  Outlay { paid: money.total([label_cost, artist_charge]), label_cost, artist_charge }
 }

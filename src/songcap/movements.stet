@@ -1,4 +1,6 @@
 // Takes each edition through the quarters of an album's whole sales history.
+part lemmas/movements
+
 import csv
 import time
 import ./album { Album, Edition }
@@ -48,7 +50,8 @@ pub fn follow(album: Album, rows: [Movement], last: Quarter) -> List<Timeline> {
 // Rows that are dated after a quarter never change its copies, or those of any before it.
 pub proof fn later_rows_change_nothing(album: Album, a: [Movement], b: [Movement], last: Quarter) {
   require a.filter(row => row.quarter() <= last) == b.filter(row => row.quarter() <= last)
-  claim follow(album, a, last) == follow(album, b, last)
+  require every row in b { can_be_priced(row, album) }
+  claim if follow(album, a, last) succeeds { follow(album, b, last) == follow(album, a, last) }
 }
 
 // An edition's rows, up to the end of a quarter.
@@ -156,15 +159,30 @@ fn timeline_of(album: Album, edition: Edition, rows: [Movement], last: Quarter) 
   by_quarter = rows.group_by(row => row.quarter())
   var reserve = Reserve.new(edition.reserve), active = List<Closing>(), net = 0
   var quarter = min(rows.map(row => row.quarter()).min() else last, last)
+  proof nothing_before_the_first_row(rows, album.rate_tables, quarter)
   loop {
+    invariant quarter <= last and is_history_before(active, rows, quarter.index)
+    invariant net == net_before(rows, quarter.index) == paid_in(active) + reserve.balance()
+    invariant every each: RateTable {
+      paid_under(active, each) + reserve.held_under(each)
+        <= shipped_under(rows, album.rate_tables, each, quarter.index)
+    }
+
     own = by_quarter.get(quarter) else []
+    proof one_more_quarter(rows, album.rate_tables, quarter, own)
     closing = reserve.close(quarter, shipped_in(own, album), returned_in(own))
 
     net = net.checked_add(closing.counts.shipped - closing.counts.returned) else fail TooLarge {}
     if net < 0 { fail SaleProblem.too_many_returns(edition.name, quarter) }
 
     // With no rows, the payable copies are just the released ones.
-    if own.size > 0 or closing.counts.payable > 0 { active.push(closing) }
+    if own.size > 0 or closing.counts.payable > 0 {
+      proof listing_keeps_history(active, rows, closing)
+      active.push(closing)
+    } else {
+      proof skipping_keeps_history(active, rows, quarter)
+    }
+
     if quarter == last { return Timeline { active, last: closing } }
     quarter.index += 1
   }

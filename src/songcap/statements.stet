@@ -79,16 +79,23 @@ pub fn totals(all: [Statement]) -> List<PublisherTotal> {
   claim if succeeds {
     every total in result {
       own = all.filter(statement => statement.publisher == total.publisher)
-      own.size > 0
-        and total.amount.units
-          == own.sum(statement => statement.lines.sum(line => line.payment.paid.units))
+      own.size > 0 and total.amount.units == cents_on(own)
     }
   }
 
-  all.group_by(statement => statement.publisher).map((publisher, own) => PublisherTotal {
-    publisher,
-    amount: money.total(own.map(statement => statement.total())),
-  })
+  all
+    .group_by(statement => statement.publisher)
+    .map((publisher, own) => PublisherTotal { publisher, amount: total_of(own) })
+}
+
+fn total_of(statements: [Statement]) -> Amount {
+  claim if succeeds { result.units == cents_on(statements) }
+
+  money.total(statements.map(statement => statement.total()))
+}
+
+spec fn cents_on(statements: [Statement]) -> Int {
+  statements.sum(statement => statement.lines.sum(line => line.payment.paid.units))
 }
 
 spec fn every_line(account: Account) -> [Line] {
