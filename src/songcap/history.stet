@@ -2,9 +2,9 @@
 import ./album { Album, Edition }
 import ./batch { Batch }
 import ./entries { Name }
-import ./ledger { Account }
+import ./ledger { Account, Ledger }
 import ./money { Amount }
-import ./movements { Movement }
+import ./movements { Movement, Timeline }
 import ./quarters { Quarter }
 import ./reserves { Closing, Counts }
 
@@ -46,14 +46,39 @@ pub fn History.up_to(album: Album, rows: [Movement], quarter: Quarter) -> Histor
     result.total.is_sum_of(result.editions.map(each => each.total))
   }
 
-  timelines = movements.follow(album, rows, quarter)
+  album_history(album, movements.follow(album, rows, quarter), quarter)
+}
+
+fn album_history(album: Album, timelines: [Timeline], quarter: Quarter) -> History {
+  proved require timelines.size == album.editions.size
+
   var editions = List<EditionHistory>()
   for i, edition in album.editions {
-    editions.push(history_of(album, edition, timelines[i].active))
+    editions.push(edition_history(album, edition, timelines[i].active))
   }
 
   total = sum_of(editions.map(each => each.total))
   History { title: album.title, artist: album.artist, quarter, editions, total }
+}
+
+// Rows that are dated after a quarter never change its settlement, or the history up to it.
+pub proof fn later_rows_change_no_figure(
+  album: Album,
+  a: [Movement],
+  b: [Movement],
+  last: Quarter,
+) {
+  require a.filter(row => row.quarter() <= last) == b.filter(row => row.quarter() <= last)
+  require every row in b { movements.can_be_priced(row, album) }
+  claim if Ledger.settle_quarter(album, a, last) succeeds {
+    Ledger.settle_quarter(album, b, last) == Ledger.settle_quarter(album, a, last)
+  }
+
+  claim if History.up_to(album, a, last) succeeds {
+    History.up_to(album, b, last) == History.up_to(album, a, last)
+  }
+
+  movements.later_rows_change_nothing(album, a, b, last)
 }
 
 // Whether this has a row with the counts of each of these quarters, and the total of its rows.
@@ -72,7 +97,7 @@ spec fn Outlay.is_sum_of(self, parts: [Outlay]) -> Bool {
     and @artist_charge.units == parts.sum(part => part.artist_charge.units)
 }
 
-fn history_of(album: Album, edition: Edition, closings: [Closing]) -> EditionHistory {
+fn edition_history(album: Album, edition: Edition, closings: [Closing]) -> EditionHistory {
   claim if succeeds { result.lists(edition, closings) }
 
   rows = closings.map(closing => Row {

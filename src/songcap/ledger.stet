@@ -7,7 +7,7 @@ import ./album { Album, Edition }
 import ./batch { Batch }
 import ./entries { Name }
 import ./money { TooLarge }
-import ./movements { Movement }
+import ./movements { Movement, Timeline }
 import ./quarters { Quarter }
 import ./rates { Count, RateTable }
 import ./reserves { Closing, Counts }
@@ -113,7 +113,12 @@ pub fn Ledger.settle_quarter(album: Album, rows: [Movement], quarter: Quarter) -
     }
   }
 
-  timelines = movements.follow(album, rows, quarter)
+  ledger_of(album, movements.follow(album, rows, quarter), quarter)
+}
+
+fn ledger_of(album: Album, timelines: [Timeline], quarter: Quarter) -> Ledger {
+  proved require timelines.size == album.editions.size
+
   var accounts = List<Account>()
   for i, edition in album.editions {
     accounts.push(Account.settle(album, edition, timelines[i].last))

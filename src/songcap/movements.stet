@@ -43,6 +43,14 @@ pub fn follow(album: Album, rows: [Movement], last: Quarter) -> List<Timeline> {
     every row in rows { can_be_priced(row, album) }
   }
 
+  // Rows that can be priced, and never return too many, are only refused for their size.
+  claim if (every row in rows { can_be_priced(row, album) })
+      and (every edition in album.editions {
+        is_never_short(rows_of(rows, edition.name, last), last.index + 1)
+      }) {
+    succeeds or fails TooLarge
+  }
+
   refuse_unpriced(album, rows)
   follow_editions(album, rows.filter(row => row.quarter() <= last), last)
 }
@@ -71,8 +79,7 @@ pub spec fn Timeline.follows(self, rows: [Movement], tables: [RateTable], last: 
     }
 }
 
-// Whether these are in order, balance, and include each quarter before `end` that has a row. At no
-// quarter's end may more have been returned than shipped.
+// Whether these are in order, balance, and include each quarter before `end` that has a row.
 spec fn is_history_before(closings: [Closing], rows: [Movement], end: Int) -> Bool {
   (every j, closing in closings {
     closing.quarter.index < end and every i in 0..j { closings[i].quarter < closing.quarter }
@@ -83,7 +90,12 @@ spec fn is_history_before(closings: [Closing], rows: [Movement], end: Int) -> Bo
         any closing in closings { closing.quarter == row.quarter() }
       }
     })
-    and every index in 0..end { net_before(rows, index + 1) >= 0 }
+    and is_never_short(rows, end)
+}
+
+// Whether no quarter before `end` ends with more returned than shipped to date.
+spec fn is_never_short(rows: [Movement], end: Int) -> Bool {
+  every index in 0..end { net_before(rows, index + 1) >= 0 }
 }
 
 // Whether a quarter has its rows' counts, and copies shipped less copies returned to date equal the
@@ -116,7 +128,7 @@ spec fn Movement.shipped_under(self, tables: [RateTable], rates: RateTable) -> I
   if rates.is_in_force(tables, @date) { max(@copies, 0) } else { 0 }
 }
 
-spec fn can_be_priced(row: Movement, album: Album) -> Bool {
+pub spec fn can_be_priced(row: Movement, album: Album) -> Bool {
   album.editions.any(edition => edition.name == row.edition)
     and album.rate_tables.any(each => each.from <= row.date)
 }
@@ -146,6 +158,12 @@ fn follow_editions(album: Album, rows: [Movement], last: Quarter) -> List<Timeli
     }
   }
 
+  claim if every edition in album.editions {
+    is_never_short(rows.filter(row => row.edition == edition.name), last.index + 1)
+  } {
+    succeeds or fails TooLarge
+  }
+
   by_edition = rows.group_by(row => row.edition)
   album.editions.map(
     edition => timeline_of(album, edition, by_edition.get(edition.name) else [], last)
@@ -155,6 +173,7 @@ fn follow_editions(album: Album, rows: [Movement], last: Quarter) -> List<Timeli
 fn timeline_of(album: Album, edition: Edition, rows: [Movement], last: Quarter) -> Timeline {
   proved require every row in rows { can_be_priced(row, album) }
   claim if succeeds { result.follows(rows, album.rate_tables, last) }
+  claim if is_never_short(rows, last.index + 1) { succeeds or fails TooLarge }
 
   by_quarter = rows.group_by(row => row.quarter())
   var reserve = Reserve.new(edition.reserve), active = List<Closing>(), net = 0
