@@ -25,8 +25,8 @@ None.
 ## Other rules that a user would notice
 - Each edition has its own cap, and so do its sales under each rate table. Room left in one never
   makes up for another's excess.
-- An edition's rows under one rate table are added up before they're priced. Two equal rows are two
-  sales. Half a cent is rounded up.
+- An edition's rows, or a quarter's payable copies, under one rate table are added up before they're
+  priced. Two equal rows are two sales. Half a cent is rounded up.
 - Each quarter is capped and rounded by itself, so the quarters can add up to a few cents more or
   less than the same copies paid at once.
 - A return's date only chooses its quarter. It cancels the oldest copies, whatever their rate table,

@@ -10,10 +10,54 @@ charged to the artist's recording royalties. It's a library, in src/songcap/, wi
     tmp/main statements sample/album.json sample/sales.csv --publisher "Harbor Music"
     tmp/main covers sample/album.json sample/sales.csv       # what each cover cost the artist
 
-test/expected/ has what the three reports print. The command exits with 1 if it refuses the entries,
+test/expected/ has what the reports print. The command exits with 1 if it refuses the entries,
 with 2 for a wrong command line, such as `--publisher` given twice, and with 3 if output was lost. If
 its reader stops early, as `| head` does, it ends quietly by SIGPIPE (141 in a shell). It changes no
 file.
+
+## Paying a quarter
+With `--quarter`, the sales are the album's whole history, returns and all, and each of those reports
+covers just that quarter's payable copies.
+
+    tmp/main statements sample/album_with_reserves.json sample/sales_with_returns.csv \
+      --quarter 2026-Q2 --publisher "Harbor Music"
+
+    Statement for Harbor Music in 2026-Q2
+    Night Bus (CD), by Mara Quill
+    Shipped  Returned  Held  Released  Payable  In reserve  Returns carried
+      3,000     4,000   750     6,000    8,250       2,750                0
+    Track            Writer      Table from  Length  Share  Copies   Rate     Due   Cut    Paid
+    Exact Fare       Teo Marsh   2025-01-01    4:02    40%   6,000  0.127  304.80  0.00  304.80
+    Paper Moonlight  Ida Sorrel  2025-01-01    2:58   100%   6,000  0.127  762.00  0.00  762.00
+    Exact Fare       Teo Marsh   2026-01-01    4:02    40%   2,250  0.131  117.90  0.00  117.90
+    Paper Moonlight  Ida Sorrel  2026-01-01    2:58   100%   2,250  0.131  294.75  0.00  294.75
+    Total payable: $1,479.45
+
+    Payable over all editions in 2026-Q2
+    Publisher        Total
+    Harbor Music  1,479.45
+
+This contract holds 25% for two quarters. Of the 10,000 CDs held in 2025-Q4, returns cancel 4,000 and
+the other 6,000 are released. Of the 3,000 shipped in 2026-Q2, 750 are held and 2,250 are payable.
+
+`history` needs `--quarter`. It [shows](test/expected/history_2027-Q2.txt) each edition's counts and
+money in every quarter up to that one that has a sales row or released copies, and totals the money.
+
+    tmp/main history sample/album_with_reserves.json sample/sales_with_returns.csv --quarter 2027-Q2
+
+Each edition goes through the quarters in order, by itself:
+1. The quarter's returns, with any carried in, cancel copies in reserve and then this quarter's
+   shipped copies: oldest quarter first, then oldest rate table. Returns left over are carried
+   forward. Nothing paid is ever taken back.
+2. Of each table's remaining shipped copies, `reserve_percent` is held, rounded down to whole copies.
+   The rest are payable.
+3. What's left of the copies held `reserve_quarters` quarters ago is released, and is payable under
+   the table in force when it shipped.
+4. Each table's payable copies are added up, and settled under the cap.
+
+The sales are refused if more of an edition have been returned than shipped to date, at the end of any
+quarter up to the one asked for. Every row, even a return or a later one, needs a known edition and a
+rate table.
 
 ## What the clerk enters
 **The album** is a JSON file like [sample/album.json](sample/album.json). Money is in dollars. Rates
@@ -25,12 +69,14 @@ have up to six decimal places, and percents up to four.
 | `rate_tables` | The statutory rates `per_song` and `per_minute`, `from` a date until the next table's. A song's full rate is the greater of the two, counting each minute that it starts. |
 | `writers` | Each one's `name` and `publisher`, and whether the artist's contract covers them (`controlled`). |
 | `tracks` | A `title`, a `length` such as `"4:05"`, and the writers' `shares`, which add up to 100 percent. |
-| `editions` | A `name`, the titles of its `tracks`, and its own `cap_songs` if that isn't the contract's. Every track must be on an edition, even if that has no sales. |
+| `editions` | A `name`, the titles of its `tracks`, and its own `cap_songs` or `reserve_percent` if that isn't the contract's. Every track must be on an edition, even if that has no sales. |
 | `contract.controlled_percent` | The percent of the rate per song that the artist's shares are due. |
 | `contract.cap_songs` | The cap for each copy is this many songs, at `cap_percent` of the rate per song. |
 | `contract.cap_percent` | Optional. It's otherwise the same as `controlled_percent`. |
 | `contract.rate_date` | Optional. Freezes the cap and the artist's rate at that day's table. |
 | `contract.pays_long_songs` | Optional. If it's true, the artist's long songs also earn by the minute. |
+| `contract.reserve_percent` | Optional, and 0 by default. The percent of shipped copies that's held against returns. If it or any edition's is above 0, every report needs `--quarter`. |
+| `contract.reserve_quarters` | How many quarters they're held for, from 1 to 12. It's needed if any `reserve_percent` is above 0. |
 | `exceptions` | Optional. The negotiated terms, below. |
 
 **A publisher** is known only by its name. Two whose names differ only in upper or lower case,
@@ -38,8 +84,9 @@ spacing, invisible characters or how an accent is encoded are refused. Any other
 "Harbour Music" beside "Harbor Music", makes a second publisher, with its own statements.
 
 **A figure in the wrong unit** is refused. Write 75 for 75%, and 0.131 for 13.1 cents.
-- `controlled_percent`, `cap_percent` and an exception's `percent` must be 0, or above 1.
-- `controlled_percent` must be at most 100.
+- `controlled_percent`, `cap_percent`, `reserve_percent` and an exception's `percent` must be 0, or
+  above 1.
+- `controlled_percent` and `reserve_percent` must be at most 100.
 - A rate table's `per_song` and `per_minute` must be below 1.
 
 Other unlikely figures are used as written, such as a `cap_percent` of 750, a writer's share of 0.5
@@ -61,8 +108,10 @@ names that `writer`, or names a `track` that's a cover, which is one with no con
 other that would is refused. So to change only the artist's rate on a co-written song, name the
 artist too.
 
-**The sales** of the period being paid are a CSV like [sample/sales.csv](sample/sales.csv), with the
-columns `edition`, `date` and `copies`. The date chooses the rate table.
+**The sales** are a CSV like [sample/sales.csv](sample/sales.csv), with the columns `edition`, `date`
+and `copies`. The rows may be in any order, and the date chooses the rate table. With `--quarter`,
+they're the whole history, and negative copies were returned. Without it, they're just the period
+being paid, and negative copies are refused.
 
 ## Using the library
 It reads no files itself. In a module in src/:
@@ -83,24 +132,48 @@ It reads no files itself. In a module in src/:
 `Album.new` takes the records in entries.stet in place of JSON. `covers.costs(account.batches)` gives
 the covers' figures, and reports/ turns results into text. `cap.fit` is the cap's rule by itself.
 
+`Ledger.settle_quarter(album, rows, quarter)` pays one quarter, and each of its accounts and statements
+has its edition's seven `counts`. The rows are `Movement` records, which `movements.from_csv` reads,
+and a quarter comes from `Quarter.read("2026-Q2")` or `Quarter.containing(date)`. `statements.totals`
+gives each publisher's total, and `History.up_to(album, rows, quarter)` the history's figures.
+
 ## What's proved
-The proofs start at the records that `Album.new` and `Ledger.settle` are given, and stop at the
-figures that the reports are given. They cover all entries that are accepted.
+The proofs start at the records that `Album.new`, `Ledger.settle`, `Ledger.settle_quarter` and
+`History.up_to` are given, and stop at the figures that the reports are given. They cover all entries
+that are accepted.
 
 **The entries**
 - Each edition has just its tracks' shares, in order, with the lengths, writers, publishers and
   percents that the clerk entered. A share is controlled only if its writer is, and each track's
   shares add up to 100.
 - Every track is on at least one edition.
-- The percents and the statutory rates are within the limits above.
+- The percents, `reserve_quarters` and the statutory rates are within the limits above.
+- Each edition has its own `reserve_percent`, or else the contract's.
 - An exception gives its terms to every share that it names, and to no other. It changes nothing
   but their rate and whether they're above the cap.
 
-**The sales.** A *batch* is an edition's copies under one rate table.
+**The sales, without a quarter.** A *batch* is an edition's copies under one rate table.
 - Every copy sold is in just one batch: its edition's, under the table in force on its date.
 - An edition's batches are oldest first, and each has at least one row of sales.
 
-**Each batch**
+**The sales, by quarter**
+- For each edition, copies shipped less copies returned to date equal the payable copies in its
+  history, plus those in reserve, less returns carried. That holds at the end of the quarter asked
+  for, and of each one in the history.
+- Each quarter so far with a sales row is in the history once, in order, with just its rows' copies
+  shipped and returned.
+- No more copies are paid for under a rate table than were shipped while it was in force.
+- Returns are only carried when nothing is payable or in reserve.
+- A quarter's batches add up to its payable copies. Each has its own table, oldest first, and none is
+  empty.
+- Rows dated after a quarter change nothing in its settlement or in the history up to it, so long as
+  they have a known edition and a rate table.
+- Rows are refused if one has no edition or rate table, or if any quarter so far ends with more
+  returned than shipped. Counting any others can only fail as too large.
+- In each of the history's rows and totals, writer payments equal the label's cost plus the charge
+  to the artist, and none is negative. The totals are the sums of the rows.
+
+**Each batch,** with or without a quarter
 - An outside writer is paid copies × share × their statutory or negotiated rate, to the nearest cent,
   whatever the contract says. So the contract reduces a co-written song only in its artist-controlled
   share.
@@ -117,7 +190,9 @@ figures that the reports are given. They cover all entries that are accepted.
 **The statements**
 - A publisher with a payment on an edition has just one statement for it, which has all of that
   publisher's payments and nobody else's.
-- An edition's statements add up to the label's cost plus the charge.
+- An edition's statements add up to the label's cost plus the charge. In a quarter, each has the
+  edition's counts.
+- Each publisher with a statement has one total, which is the sum of their statements.
 
 **The covers**
 - Every track that was sold with no controlled share is listed once, with what its writers were paid,
@@ -134,22 +209,28 @@ figures that the reports are given. They cover all entries that are accepted.
 ## What's only tested
 - Reading the JSON and the CSV, choosing statements by `--publisher`, the printed text and the exit
   codes.
-- That valid entries are accepted. Sales of a known edition, on a date that has a rate table, are
-  proved to be refused only as too large. That each step refuses only what doesn't fit is proved of
-  the arithmetic above, but not of a settlement as a whole.
+- That valid entries are accepted. Without a quarter or a reserve, sales of a known edition, on a date
+  that has a rate table, are proved to be refused only as too large. That each step refuses only what
+  doesn't fit is proved of the arithmetic above, but not of a settlement as a whole.
+- That returns cancel the oldest copies, how many copies a quarter holds and releases, and that a
+  quarter with no row and no release is left out of the history.
+- That a row of the history has the same counts and money as that quarter has when it's paid by itself.
+- That any `reserve_percent` above 0 is refused without a quarter.
 - Refusing an exception that matches nothing or repeats a share's rate, an edition with no tracks,
   a writer who's listed twice on a track, names that differ but look the same, and publishers that
   differ only in case.
 - Which squeezed shares get the odd cents, how the covers' cost is divided among them, and the order
-  of the statements and of the covers.
+  of the statements, the publishers' totals and the covers.
 
 Whole settlements are compared, to the cent, with a plain model on generated albums. Those have
 several editions, writers, publishers and rate tables, fractional shares and rates, and every kind of
 exception. The reports on such albums are read back and compared with their figures, and each due on
-a statement is worked out again from its printed share, copies and rate.
+a statement is worked out again from its printed share, copies and rate. Generated histories
+are paid in each of 20 quarters, and compared with a model that follows every single copy.
 
 A script runs each command on 50 editions of 2,000 tracks, with 500,000 rows of sales, which
-takes under a second each.
+takes under a second each. Another runs all four reports on 500,000 rows over 40 quarters of an
+ordinary album, which is as quick.
 
 ## What's checked at run time
 Each entered value is checked as it's read, such as that a rate or a count isn't negative. Settling,
