@@ -165,6 +165,12 @@ fn follow_editions(album: Album, rows: [Movement], last: Quarter) -> List<Timeli
   }
 
   by_edition = rows.group_by(row => row.edition)
+
+  // The proof is much quicker with this step.
+  prove every edition in album.editions {
+    (by_edition.get(edition.name) else []) == rows.filter(row => row.edition == edition.name)
+  }
+
   album.editions.map(
     edition => timeline_of(album, edition, by_edition.get(edition.name) else [], last)
   )

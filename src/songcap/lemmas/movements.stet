@@ -24,8 +24,6 @@ proof fn listing_keeps_history(closings: [Closing], rows: [Movement], next: Clos
   require balances(next, rows, paid_in(closings) + next.counts.payable)
   require net_before(rows, next.quarter.index + 1) >= 0
   claim is_history_before(closings + [next], rows, next.quarter.index + 1)
-
-  prove every j in 0..closings.size { (closings + [next])[..j + 1] == closings[..j + 1] }
 }
 
 proof fn skipping_keeps_history(closings: [Closing], rows: [Movement], quarter: Quarter) {
