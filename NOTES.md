@@ -1,7 +1,12 @@
 # Notes
 
 ## Open questions for the owner
-None.
+- **Should free goods ever reduce an outside writer's pay?** The free goods ticket figures
+  "royalties" on `paid_on_percent` of the copies, and doesn't mention outside writers. Doing that to
+  their shares would break rules 1, 4 and 8, so they're still paid on every copy, even at a
+  negotiated rate or above the cap. The cap does shrink, so their pay takes more of it, and the
+  artist bears the difference. If an outside writer has agreed to free goods, the clerk can give them
+  a lower rate by an exception that names them, such as a `percent` of 85.
 
 ## Rules that must always hold
 1. An outside writer is paid their full rate, whatever the cap is.
@@ -11,7 +16,8 @@ None.
 5. The label never bears more than the cap, and the artist loses only what goes over it: first from
    their own shares, in proportion, and only then from their recording royalties.
 6. Every copy sold is paid for once, unless it's still in reserve or a return cancelled it, and each
-   payment is on just one publisher's statement.
+   payment is on just one publisher's statement. Free goods lower what the artist's shares earn on
+   those copies, and change no count of copies.
 7. Entries that are incomplete or ambiguous are refused, and never guessed at.
 8. An outside writer is never paid below the full statutory rate, unless an exception names that
    writer or names the cover.
@@ -21,6 +27,8 @@ None.
 11. Rows dated after a quarter never change its figures.
 12. Every rule about the cap and the writers' pay holds in each quarter. Nothing paid is ever taken
     back, so returns never make a payment negative.
+13. A publisher can work out each due again from what their statement prints.
+14. A `paid_on_percent` of 100 gives the same reports as leaving it out.
 
 ## Other rules that a user would notice
 - Each edition has its own cap, and so do its sales under each rate table. Room left in one never
@@ -46,7 +54,9 @@ None.
 - A cover is a track with no controlled share. A co-writer's share takes room too, but isn't a cover.
 - Two covers can each be to blame for the same dollar, so a cover has two figures: its part of what
   all the covers cost together, and what the artist would have kept had it alone been left off.
-- The artist's loss is measured from their contract rate, and not from the statutory rate.
+- The artist's loss is measured from their contract rate, and not from the statutory rate. What free
+  goods take off their shares isn't part of it, and isn't shown as a cut.
+- A contract's `paid_on_percent` is checked even if every edition replaces it.
 - A negotiated rate for the artist's share can still be squeezed, unless it's also `above_cap`.
 - An exception is refused if it matches no share, or none on an edition that it names, or if it gives
   a share a second rate. So is one with `"editions": []` or a null: a field that doesn't apply is
