@@ -3,11 +3,10 @@ import json
 import time
 import ./cap { Standing }
 import ./entries {
-  AlbumEntry, CaseRules, Contract, EditionEntry, Exception, Name, Share, SharePercent, Track,
-  Writer,
+  AlbumEntry, CaseRules, Contract, EditionEntry, Exception, Name, Share, Track, Writer,
 }
 import ./exceptions { Deal }
-import ./rates { Count, Length, Percent, Percentage, RateTable }
+import ./rates { Count, Length, Percent, Percentage, RateTable, SharePercent }
 
 pub type Album {
   pub readonly title: Name,

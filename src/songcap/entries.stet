@@ -3,13 +3,11 @@
 import json { Json }
 import time
 import unicode
-import ./rates { Count, Length, Percent, Percentage, Rate, RateTable }
+import ./rates { Count, Length, Percent, Percentage, Rate, RateTable, SharePercent }
 
 // Names are printed on statements, and matched exactly.
 pub type Name = Text
   where is_name(it), "can't be empty, begin or end with a space, or have control characters"
-
-pub type SharePercent = Percentage where 0 < it <= 100, "must be above 0 and at most 100"
 
 pub data AlbumEntry {
   title: Name,

@@ -10,6 +10,10 @@ pub type Percentage = Decimal(4)
 pub type Rate = Millionths where it >= 0, "can't be negative"
 pub type Percent = Percentage where it >= 0, "can't be negative"
 pub type Count = Int where it >= 0, "can't be negative"
+pub type SharePercent = Percentage where 0 < it <= 100, "must be above 0 and at most 100"
+
+// The percent of the copies that earn. The rest are written off as free goods.
+pub type PaidOnPercent = Percentage where 1 < it <= 100
 
 // A track's playing time, which is written as minutes and seconds, as in 4:05.
 pub data Length { seconds: Int } where seconds > 0
@@ -64,21 +68,21 @@ pub fn RateTable.full_rate(self, length: Length) -> Rate {
   max(@per_song, Millionths.units(by_length))
 }
 
-// A price for each copy of a whole song, such as 75% of $0.091. It's kept in two parts so that
-// nothing is rounded until it has been multiplied by the copies.
-pub data Price { rate: Rate, percent: Percent }
+// A price for each copy of a whole song, such as 75% of $0.091, paid on 85% of the copies. It's
+// kept in parts so that nothing is rounded until it has been multiplied by the copies.
+pub data Price { rate: Rate, percent: Percent, paid_on: PaidOnPercent = 100 }
 
-// How many units of a rate times two percentages make a cent.
-const units_per_cent = 10_000 * 1_000_000 * 1_000_000
+// How many units of a rate times three percentages make a cent.
+const units_per_cent = i128(10_000) * 1_000_000 * 1_000_000 * 1_000_000
 
 // Returns what `share` percent of the song earns on these copies, to the nearest cent. Half a cent
 // is rounded up.
-pub fn Price.amount(self, copies: Count, share: Percent) -> Amount {
+pub fn Price.amount(self, copies: Count, share: SharePercent) -> Amount {
   claim fails == (@cents_for(copies, share) > Int.max_value())
   claim if succeeds { @comes_to(result, copies, share) }
 
   gross = i128(@rate.units) * copies
-  part = i128(@percent.units) * share.units
+  part = i128(@percent.units) * share.units * @paid_on.units
   cents = gross.mul_div(part, units_per_cent, :half_up) else fail TooLarge {}
   Usd.units(Int.of(cents) else fail TooLarge {})
 }
@@ -87,9 +91,9 @@ pub spec fn Price.comes_to(self, amount: Amount, copies: Int, share: Percent) ->
   amount.units == @cents_for(copies, share)
 }
 
-// The nearest cent to copies × rate × percent × share. The exact product has 18 decimal places of a
-// dollar.
+// The nearest cent to copies × rate × percent × share × the percent that's paid on. The exact
+// product has 24 decimal places of a dollar.
 spec fn Price.cents_for(self, copies: Int, share: Percent) -> Int {
-  exact = (@rate.units * copies) * (@percent.units * share.units)
-  (exact + 5_000_000_000_000_000) / 10_000_000_000_000_000
+  exact = (@rate.units * copies) * (@percent.units * share.units * @paid_on.units)
+  (exact + 5_000_000_000_000_000_000_000) / 10_000_000_000_000_000_000_000
 }

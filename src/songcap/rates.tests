@@ -40,6 +40,19 @@ test "an amount is rounded once, after it's multiplied by the copies" {
   expect three_quarters.amount(1, 5) == 0
 }
 
+test "the copies that are paid on aren't rounded, and nor is the amount before them" {
+  price = Price { rate: 0.127, percent: 75, paid_on: 85 }
+  expect price.amount(1003, 100) == 81.21     // on 852.55 copies
+  expect price.amount(1, 100) == 0.08         // 85% of a rounded 0.10 would be 0.09
+  expect price.amount(10_000, 100) == 809.63  // exactly 809.625
+}
+
+test "an amount is only too large if it still is after free goods" {
+  most = Int.max_value()
+  expect Price { rate: 0.02, percent: 100, paid_on: 50 }.amount(most, 100).units == most
+  expect Price { rate: 0.02, percent: 100, paid_on: 50.0001 }.amount(most, 100) fails TooLarge {}
+}
+
 test "an amount that can be held is worked out, however large its factors are" {
   expect Price { rate: 0.091, percent: 1_000_000_000 }.amount(1, 100) == 910_000
   expect Price { rate: 0.01, percent: 100 }.amount(Int.max_value(), 100).units == Int.max_value()
