@@ -639,3 +639,40 @@ test "quarters that each fit are only refused by the history, whose total doesn'
       == refused("the amounts are too large to work out")
   })
 }
+
+// Returns the sample's album with this paid_on_percent in the contract.
+fn contract_paid_on(figure: Str) -> Text {
+  changed(`"cap_songs": 5`, `"cap_songs": 5, "paid_on_percent": ` + figure)
+}
+
+fn single_paid_on(figure: Str) -> Text {
+  changed(`"cap_songs": 2`, `"cap_songs": 2, "paid_on_percent": ` + figure)
+}
+
+test "a paid_on_percent that's outside its limits is refused by its field's name" {
+  with_sample(() => {
+    limits = "paid_on_percent must be above 1 and at most 100: write 75 for 75%"
+    for figure in ["0", "0.85", "1", "100.0001", "-85"] {
+      expect_every_command_refuses(contract_paid_on(figure), "the contract's {limits}")
+      expect_every_command_refuses(single_paid_on(figure), "on the edition \"Single\", {limits}")
+    }
+
+    expect_every_command_refuses(contract_paid_on("null"), `"contract.paid_on_percent": is null`)
+    expect_every_command_refuses(single_paid_on("null"), "on the edition \"Single\", {limits}")
+
+    places = "must have at most 4 digits after the point"
+    expect_every_command_refuses(
+      contract_paid_on("85.00001"),
+      "\"contract.paid_on_percent\": {places}",
+    )
+    expect_every_command_refuses(
+      single_paid_on("85.00001"),
+      "\"editions[2].paid_on_percent\": {places}",
+    )
+
+    for figure in ["1.0001", "100"] {
+      _ = summary_of(contract_paid_on(figure))
+      _ = summary_of(single_paid_on(figure))
+    }
+  })
+}

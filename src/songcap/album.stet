@@ -6,7 +6,7 @@ import ./entries {
   AlbumEntry, CaseRules, Contract, EditionEntry, Exception, Name, Share, Track, Writer,
 }
 import ./exceptions { Deal }
-import ./rates { Count, Length, Percent, Percentage, RateTable, SharePercent }
+import ./rates { Count, Length, PaidOnPercent, Percent, Percentage, RateTable, SharePercent }
 
 pub type Album {
   pub readonly title: Name,
@@ -23,7 +23,13 @@ pub type Album {
 
 // `credits` has every share of every track, in the edition's order. `reserve` is none if no copies
 // are held.
-pub data Edition { name: Name, cap_songs: Count, reserve: ReserveTerms?, credits: List<Credit> }
+pub data Edition {
+  name: Name,
+  cap_songs: Count,
+  reserve: ReserveTerms?,
+  paid_on: PaidOnPercent,
+  credits: List<Credit>,
+}
 
 // What percent of a quarter's shipped copies is held, and for how many quarters.
 pub data ReserveTerms { percent: Percentage, quarters: Int }
@@ -146,8 +152,16 @@ pub fn Album.new(entry: AlbumEntry) -> Album {
     }
   }
 
+  claim if succeeds { has_valid_paid_on(entry) }
+  claim if succeeds {
+    every i, listed in entry.editions {
+      is_paid_on_of(result.editions[i].paid_on, listed, entry.contract)
+    }
+  }
+
   refuse_wrong_units(entry)
   refuse_bad_reserves(entry)
+  refuse_bad_paid_on(entry)
 
   refuse_repeats("the rate table from", entry.rate_tables.map(each => "{each.from}"))
   refuse_repeats("the writer", entry.writers.map(writer => writer.name))
@@ -275,6 +289,19 @@ spec fn is_reserve_of(reserve: ReserveTerms?, listed: EditionEntry, contract: Co
   terms.percent == percent and contract.reserve_quarters == some(some(terms.quarters))
 }
 
+spec fn has_valid_paid_on(entry: AlbumEntry) -> Bool {
+  1 < entry.contract.paid_on_percent <= 100 and every listed in entry.editions {
+    listed.paid_on_percent is none
+      or (listed.paid_on_percent is some(some(percent)) and 1 < percent <= 100)
+  }
+}
+
+// An edition is paid on its own percent, or else on the contract's.
+spec fn is_paid_on_of(percent: Percentage, listed: EditionEntry, contract: Contract) -> Bool {
+  listed.paid_on_percent == some(some(percent))
+    or (listed.paid_on_percent is none and percent == contract.paid_on_percent)
+}
+
 spec fn is_as_entered(credits_by_track: Map<Text, List<Credit>>, entry: AlbumEntry) -> Bool {
   every title, credits in credits_by_track {
     credits == entered_for(entry, title) and is_whole(credits)
@@ -332,9 +359,11 @@ fn edition_of(
   credits_by_track: Map<Text, List<Credit>>,
 ) -> Edition {
   proved require is_as_entered(credits_by_track, entry)
-  proved require has_valid_reserves(entry) and entry.editions.has(listed)
+  proved require has_valid_reserves(entry) and has_valid_paid_on(entry)
+  proved require entry.editions.has(listed)
   claim if succeeds { result.name == listed.name }
   claim if succeeds { is_reserve_of(result.reserve, listed, entry.contract) }
+  claim if succeeds { is_paid_on_of(result.paid_on, listed, entry.contract) }
   claim if succeeds {
     result.cap_songs == (listed.cap_songs else entry.contract.cap_songs)
   }
@@ -358,6 +387,7 @@ fn edition_of(
     name: listed.name,
     cap_songs: listed.cap_songs else entry.contract.cap_songs,
     reserve: reserve_of(listed, entry),
+    paid_on: paid_on_of(listed, entry),
     credits,
   }
 }
@@ -369,6 +399,12 @@ fn reserve_of(listed: EditionEntry, entry: AlbumEntry) -> ReserveTerms? {
   some(some(quarters)) = contract.reserve_quarters else return none
   percent = if listed.reserve_percent is some(some(own)) { own } else { contract.reserve_percent }
   if percent > 0 { ReserveTerms { percent, quarters } } else { none }
+}
+
+fn paid_on_of(listed: EditionEntry, entry: AlbumEntry) -> PaidOnPercent {
+  proved require has_valid_paid_on(entry) and entry.editions.has(listed)
+
+  if listed.paid_on_percent is some(some(own)) { own } else { entry.contract.paid_on_percent }
 }
 
 fn refuse_unlisted(tracks: [Track], editions: [EditionEntry]) {
@@ -452,6 +488,23 @@ fn refuse_bad_reserve(field: Str, given: Percentage?, contract: Contract) {
   }
 
   if contract.reserve_quarters is none { fail AlbumProblem.no_reserve_quarters }
+}
+
+fn refuse_bad_paid_on(entry: AlbumEntry) {
+  claim succeeds == has_valid_paid_on(entry)
+
+  refuse_unless_paid_on("the contract's paid_on_percent", entry.contract.paid_on_percent)
+  for listed in entry.editions {
+    if listed.paid_on_percent is some(given) {
+      refuse_unless_paid_on("on the edition \"{listed.name}\", paid_on_percent", given)
+    }
+  }
+}
+
+fn refuse_unless_paid_on(field: Str, given: Percentage?) {
+  if not (given is some(percent) and 1 < percent <= 100) {
+    fail AlbumProblem.not_a_percent(field, "above 1 and at most 100")
+  }
 }
 
 fn refuse_repeats(what: Str, names: [Text]) {

@@ -258,3 +258,23 @@ test "reserve_quarters is from 1 to 12, even if nothing is held" {
   expect refusal(entry => entry.contract.reserve_quarters = quarters)
     == "the contract's reserve_quarters must be a whole number from 1 to 12"
 }
+
+test "an edition's paid_on_percent replaces the contract's, which is 100 by default" {
+  var entry = small_album()
+  entry.editions[1].paid_on_percent = 87.5
+  expect Album.new(entry).editions.map(edition => edition.paid_on) == [100, 87.5]
+
+  entry.contract.paid_on_percent = 85
+  entry.editions[1].paid_on_percent = 100
+  expect Album.new(entry).editions.map(edition => edition.paid_on) == [85, 100]
+}
+
+test "the contract's paid_on_percent is checked even if every edition replaces it" {
+  answer = refusal(entry => {
+    entry.contract.paid_on_percent = 0.85
+    for edit edition in entry.editions { edition.paid_on_percent = 85 }
+  })
+
+  expect answer
+    == "the contract's paid_on_percent must be above 1 and at most 100: write 75 for 75%"
+}

@@ -39,6 +39,9 @@ pub data Contract {
   reserve_percent: Percentage = 0,
   // How many quarters they're held for. A null is `some(none)`, so that it can be refused.
   reserve_quarters: Int?? = none,
+  // The percent of the copies on which the cap and the artist's shares are figured. The rest are
+  // free goods.
+  paid_on_percent: Percentage = 100,
 }
 
 // `controlled` has no default, since a wrong guess would cut an outside writer's pay.
@@ -55,6 +58,8 @@ pub data EditionEntry {
   // Replaces the contract's, as for downloads. A null is `some(none)`, and is refused, since it
   // could mean either no reserve or the contract's.
   reserve_percent: Percentage?? = none,
+  // Replaces the contract's too, and a null is refused in the same way.
+  paid_on_percent: Percentage?? = none,
 }
 
 pub type EditionNames = List<Name>

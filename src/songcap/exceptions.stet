@@ -97,6 +97,7 @@ spec fn is_negotiated(edition: Edition, entered: Edition, exceptions: [Exception
   edition.name == entered.name
     and edition.cap_songs == entered.cap_songs
     and edition.reserve == entered.reserve
+    and edition.paid_on == entered.paid_on
     and has_credits(edition, entered.credits, exceptions)
 }
 
