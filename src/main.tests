@@ -676,3 +676,134 @@ test "a paid_on_percent that's outside its limits is refused by its field's name
     }
   })
 }
+
+const home_demos = """
+  \{"title": "Home Demos", "artist": "Mara Quill",
+   "contract":
+     \{"controlled_percent": 75, "cap_songs": 2, "rate_date": "2025-03-14", "paid_on_percent": 85},
+   "rate_tables": [
+     \{"from": "2025-01-01", "per_song": 0.127, "per_minute": 0.0245},
+     \{"from": "2026-01-01", "per_song": 0.131, "per_minute": 0.0252}],
+   "writers": [\{"name": "Mara Quill", "publisher": "Quill Songs", "controlled": true}],
+   "tracks": [
+     \{"title": "Dawn", "length": "3:00", "shares": [\{"writer": "Mara Quill", "percent": 100}]},
+     \{"title": "Noon", "length": "3:00", "shares": [\{"writer": "Mara Quill", "percent": 100}]},
+     \{"title": "Dusk", "length": "3:00", "shares": [\{"writer": "Mara Quill", "percent": 100}]}],
+   "editions": [
+     \{"name": "CD", "tracks": ["Dawn", "Noon", "Dusk"]},
+     \{"name": "Single", "tracks": ["Dawn"]}]}
+  """
+
+const demo_sales = "CD,2025-11-01,10000\nSingle,2025-11-01,10000"
+
+// Runs a report on this album and these rows of sales, and returns its lines.
+fn demo(report: Str, album_text: Str = home_demos, rows: Str = demo_sales) -> List<Text> {
+  write_file("demos.json", album_text)
+  write_file("demos.csv", "edition,date,copies\n{rows}\n")
+  lines_of("{report} demos.json demos.csv")
+}
+
+// Returns what's due, cut and paid on each of Mara Quill's shares.
+fn maras_money(lines: [Text]) -> List<Text> {
+  lines
+    .filter(line => line.contains(" Mara Quill "))
+    .map(line => line.words().list().last_items(3).join(" "))
+}
+
+test "royalties and the cap are figured on the percent that's paid on, with or without a quarter" {
+  period = each("", " --quarter 2025-Q4")
+  with_sample(() => {
+    lines = demo("summary{period}")
+    on_cd = "809.63 269.88 539.75"
+    expect maras_money(lines) == [on_cd, on_cd, on_cd, "809.63 0.00 809.63"]
+    expect lines[3].starts_with("The cap is 1,619.25,")
+    expect lines.last() == "Total 2,428.88 2,428.88 0.00 809.64"
+    expect maras_money(demo("statements{period}")) == maras_money(lines)
+    expect demo("covers{period}")
+      .has("All editions: the cap cost the artist 809.64, and there are no covers")
+  })
+}
+
+test "free goods aren't rounded to whole copies" {
+  with_sample(() => {
+    expect maras_money(demo("summary", rows: "Single,2025-11-01,1000\nSingle,2025-11-30,3"))
+      == ["81.21 0.00 81.21"]
+    expect maras_money(demo("summary", rows: "Single,2025-11-01,1")) == ["0.08 0.00 0.08"]
+  })
+}
+
+test "an edition is paid on its own percent of the copies" {
+  with_sample(() => {
+    whole_single =
+      demo("summary", home_demos.replace(`"Single",`, `"Single", "paid_on_percent": 100,`))
+    expect maras_money(whole_single).last() == "952.50 0.00 952.50"
+    expect whole_single[..9] == demo("summary")[..9]  // the CD
+
+    only_cd = demo(
+      "summary",
+      home_demos
+        .replace(`, "paid_on_percent": 85`, "")
+        .replace(`"CD",`, `"CD", "paid_on_percent": 87.5,`),
+    )
+    expect only_cd[3].starts_with("The cap is 1,666.88,")
+    expect maras_money(only_cd) == [
+      "833.44 277.81 555.63",
+      "833.44 277.81 555.63",
+      "833.44 277.82 555.62",
+      "952.50 0.00 952.50",
+    ]
+  })
+}
+
+fn demos_with_exceptions() -> Text {
+  exceptions = `{"track": "Dusk", "rate": 0.10, "above_cap": true}, `
+    + `{"editions": ["Single"], "percent": 100}`
+  home_demos.replace(`"editions"`, `"exceptions": [` + exceptions + `], "editions"`)
+}
+
+test "free goods apply to the artist's negotiated rates and shares above the cap" {
+  with_sample(() => {
+    lines = demo("summary", demos_with_exceptions(), demo_sales.replace("2025-11", "2026-02"))
+    expect paid_on(lines, " Mara Quill ") == ["809.63", "809.62", "850.00", "1,113.50"]
+    expect lines.has("The label bears 2,469.25, and the artist is charged 0.00.")
+  })
+}
+
+test "free goods change a history's money, but not its counts" {
+  with_sample(() => {
+    held = home_demos.replace(
+      `"cap_songs": 2`,
+      `"cap_songs": 2, "reserve_percent": 25, "reserve_quarters": 1`,
+    )
+    rows = "CD,2025-11-01,4000\nCD,2026-02-01,-400"
+    expect demo("history --quarter 2026-Q1", held, rows).filter(line => line.starts_with("CD 20"))
+      == [
+        "CD 2025-Q4 4,000 0 1,000 0 3,000 1,000 0 485.78 485.78 0.00",
+        "CD 2026-Q1 0 400 0 600 600 0 0 97.16 97.16 0.00",
+      ]
+
+    statement = demo("statements --quarter 2026-Q1", held, rows)
+    expect statement.has("0 400 0 600 600 0 0")
+    expect paid_on(statement, " Mara Quill ") == ["32.39", "32.39", "32.38"]
+  })
+}
+
+test "free goods leave outside publishers' statements as they were" {
+  publisher = each("Harbor Music", "Old Oak Publishing")
+  with_sample(() => {
+    write_file("free.json", contract_paid_on("85"))
+    expect lines_of("statements free.json sales.csv --publisher '{publisher}'")
+      == lines_of("statements album.json sales.csv --publisher '{publisher}'")
+  })
+}
+
+test "a paid_on_percent of 100 changes no byte of any report" {
+  with_sample(() => {
+    write_file("whole.json", contract_paid_on("100"))
+    for report in ["summary", "statements", "covers"]
+        + quarterly_reports.map(name => "{name} --quarter 2026-Q1") {
+      printed = run_command("{report} whole.json sales.csv")
+      expect printed.exit_code == 0 and printed == run_command("{report} album.json sales.csv")
+    }
+  })
+}

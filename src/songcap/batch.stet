@@ -4,7 +4,7 @@ import ./album { Album, Credit, Edition }
 import ./cap { Demand }
 import ./exceptions
 import ./money { Amount, TooLarge }
-import ./rates { Count, Millionths, Price, RateTable }
+import ./rates { Count, Millionths, PaidOnPercent, Price, RateTable }
 
 // `due` is what the share would be paid if there were no cap.
 pub type Payment {
@@ -61,6 +61,7 @@ pub fn Batch.settle(album: Album, edition: Edition, rates: RateTable, copies: Co
     every payment in result.payments {
       if payment.credit.standing == :outside {
         is_full_price(payment.price, payment.credit, rates)
+          and payment.price.paid_on == 100
           and payment.price.comes_to(payment.paid, copies, payment.credit.share)
       }
     }
@@ -81,7 +82,7 @@ pub fn Batch.settle(album: Album, edition: Edition, rates: RateTable, copies: Co
 
   var payments = List<Payment>()
   for credit in edition.credits {
-    price = price_of(album, credit, rates)
+    price = Price { ..price_of(album, credit, rates), paid_on: paid_on_for(credit, edition) }
     payments.push(Payment { credit, price, due: price.amount(copies, credit.share), paid: 0 })
   }
 
@@ -125,6 +126,8 @@ pub spec fn Batch.is_priced_for(self, album: Album, edition: Edition) -> Bool {
     and every i, payment in @payments {
       payment.credit == edition.credits[i]
         and is_right_price(payment.price, album, payment.credit, @rates)
+        and payment.price.paid_on
+          == (if payment.credit.standing == :controlled { edition.paid_on } else { 100 })
         and payment.price.comes_to(payment.due, @copies, payment.credit.share)
     }
 }
@@ -132,9 +135,10 @@ pub spec fn Batch.is_priced_for(self, album: Album, edition: Edition) -> Bool {
 spec fn is_cap_price(price: Price, album: Album, edition: Edition, rates: RateTable) -> Bool {
   price.rate.units == (album.frozen_rates else rates).per_song.units * edition.cap_songs
     and price.percent == (album.contract.cap_percent else album.contract.controlled_percent)
+    and price.paid_on == edition.paid_on
 }
 
-// The contract only sets the price of an artist's share that has no negotiated rate.
+// The contract only sets the rate of an artist's share that has no negotiated rate.
 spec fn is_right_price(price: Price, album: Album, credit: Credit, rates: RateTable) -> Bool {
   if credit.standing == :outside or credit.deal is not none {
     return is_full_price(price, credit, rates)
@@ -203,6 +207,14 @@ fn Payment.demand(self) -> Demand {
 
 pub fn Payment.cut(self) -> Amount { @due - @paid }
 
+// Free goods are a term of the artist's contract, so an outside writer is paid on every copy.
+fn paid_on_for(credit: Credit, edition: Edition) -> PaidOnPercent {
+  match credit.standing {
+    :outside => 100
+    :controlled => edition.paid_on
+  }
+}
+
 fn price_of(album: Album, credit: Credit, rates: RateTable) -> Price {
   claim if succeeds { is_right_price(result, album, credit, rates) }
 
@@ -238,5 +250,6 @@ fn cap_price_of(album: Album, edition: Edition, rates: RateTable) -> Price {
   Price {
     rate: Millionths.units(per_song.units.checked_mul(edition.cap_songs) else fail TooLarge {}),
     percent: album.contract.cap_percent else album.contract.controlled_percent,
+    paid_on: edition.paid_on,
   }
 }

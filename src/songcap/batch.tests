@@ -42,6 +42,32 @@ test "the artist's long song earns by the minute only if the contract says so" {
   expect settled(entry => entry.contract.pays_long_songs = true).payments[0].due == 210
 }
 
+test "free goods lower the cap and the artist's dues, but not an outside writer's" {
+  batch = settled(entry => entry.contract.paid_on_percent = 80)
+  expect batch.payments.map(payment => payment.due) == [120, 60, 100, 200]
+  expect batch.paid() == [40, 20, 100, 200]
+  expect batch.copies == 1000 and batch.cap == 360 and batch.label_cost == 360
+}
+
+test "the artist is charged for what outside writers take beyond a cap that free goods lowered" {
+  batch = settled(entry => entry.contract.paid_on_percent = 50)
+  expect batch.paid() == [0, 0, 100, 200]
+  expect batch.label_cost == 225 and batch.artist_charge == 75
+}
+
+test "at a negotiated rate or above the cap, free goods still reduce only the artist's shares" {
+  batch = settled(entry => {
+    entry.contract.paid_on_percent = 80
+    entry.exceptions = [
+      Exception { track: "Duet", percent: 100, above_cap: true },
+      Exception { writer: "Cy", rate: 0.15 },
+    ]
+  })
+
+  expect batch.paid() == [120, 80, 100, 150]
+  expect batch.contract_cap == 360 and batch.cap == 540
+}
+
 test "a cap that can't be held is refused" {
   expect settled(entry => entry.contract.cap_songs = Int.max_value()) fails TooLarge {}
 }
