@@ -807,3 +807,28 @@ test "a paid_on_percent of 100 changes no byte of any report" {
     }
   })
 }
+
+test "the summary and the statements show the whole copies, and the percent that's paid on" {
+  with_sample(() => {
+    expect demo("summary")[2..6] == [
+      "CD: 10,000 copies under the rate table from 2025-01-01",
+      "The cap is 1,619.25, at 75% of 0.254 a copy, on 85% of copies.",
+      "Track Writer Terms Share Rate Due Cut Paid",
+      "Dawn Mara Quill controlled, on 85% of copies 100% 75% of 0.127 809.63 269.88 539.75",
+    ]
+    expect demo("statements").filter(line => line.starts_with("Dawn")) == [
+      "Dawn Mara Quill 2025-01-01 3:00 100% 85% of 10,000 75% of 0.127 809.63 269.88 539.75",
+      "Dawn Mara Quill 2025-01-01 3:00 100% 85% of 10,000 75% of 0.127 809.63 0.00 809.63",
+    ]
+  })
+}
+
+test "only what's figured on fewer than all the copies shows a percent of them" {
+  with_sample(() => {
+    lines = summary_of(single_paid_on("87.5"))
+    expect lines.filter(line => line.contains("of copies")) == [
+      "The cap is 416.72, at 75% of 0.254 a copy, on 87.5% of copies, raised to 734.22 for the shares above it.",
+      "Last Stop Mara Quill controlled, on 87.5% of copies 100% 75% of 0.127 208.36 0.00 208.36",
+    ]
+  })
+}

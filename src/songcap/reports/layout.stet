@@ -3,7 +3,7 @@ import unicode { Align }
 import ../batch { Batch }
 import ../ledger { Ledger }
 import ../money { Usd }
-import ../rates { Percent, Price }
+import ../rates { Count, Percent, Price }
 import ../reserves { Counts }
 
 pub fn dollars(amount: Usd) -> Text { amount.text().with_commas() }
@@ -20,6 +20,13 @@ pub fn price(value: Price) -> Text {
   }
 
   if value.percent == 100 { rate } else { "{percent(value.percent)} of {rate}" }
+}
+
+// Writes the copies that a price is paid on, as in "85% of 1,003", or "1,003" if that's all of
+// them.
+pub fn copies_paid_on(value: Price, copies: Count) -> Text {
+  all = copies.with_commas()
+  if value.paid_on == 100 { all } else { "{percent(value.paid_on)} of {all}" }
 }
 
 pub fn copies_sold(batch: Batch) -> Text {

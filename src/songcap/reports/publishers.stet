@@ -26,7 +26,7 @@ fn statement_text(ledger: Ledger, statement: Statement) -> Text {
       "{line.rates.from}",
       "{payment.credit.length}",
       layout.percent(payment.credit.share),
-      line.copies.with_commas(),
+      layout.copies_paid_on(payment.price, line.copies),
       layout.price(payment.price),
       dollars(payment.due),
       dollars(payment.cut()),

@@ -3,6 +3,7 @@ import ../album { Credit }
 import ../batch { Batch }
 import ../ledger { Ledger }
 import ../money
+import ../rates { Price }
 import ./layout { dollars }
 
 pub fn text(ledger: Ledger) -> Text {
@@ -27,7 +28,7 @@ fn batch_text(edition: Str, batch: Batch) -> Text {
     rows.push([
       credit.track,
       credit.writer,
-      terms(credit),
+      terms(credit) + free_goods(payment.price),
       layout.percent(credit.share),
       layout.price(payment.price),
       dollars(payment.due),
@@ -45,6 +46,7 @@ fn batch_text(edition: Str, batch: Batch) -> Text {
 
 fn cap_text(batch: Batch) -> Text {
   basis = "The cap is {dollars(batch.contract_cap)}, at {layout.price(batch.cap_price)} a copy"
+    + free_goods(batch.cap_price)
   if batch.cap == batch.contract_cap { return "{basis}.\n" }
   "{basis}, raised to {dollars(batch.cap)} for the shares above it.\n"
 }
@@ -54,6 +56,11 @@ fn terms(credit: Credit) -> Text {
   if credit.deal is not none { words.add(", agreed rate") }
   if credit.above_cap { words.add(", above cap") }
   words
+}
+
+// Returns a clause such as ", on 85% of copies", or nothing if the price is paid on every copy.
+fn free_goods(price: Price) -> Text {
+  if price.paid_on == 100 { "" } else { ", on {layout.percent(price.paid_on)} of copies" }
 }
 
 fn totals_text(ledger: Ledger) -> Text {
