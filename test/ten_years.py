@@ -18,6 +18,7 @@ with open("album.json", "w") as file:
         "artist": "Artist",
         "contract": {
             "controlled_percent": 75, "cap_songs": 10, "reserve_percent": 35, "reserve_quarters": 4,
+            "paid_on_percent": 85,
         },
         "rate_tables": [{"from": "2020-01-01", "per_song": 0.091, "per_minute": 0.02}] + [
             {"from": f"{year}-02-15", "per_song": (year - 1920) / 1000, "per_minute": 0.02}
@@ -33,7 +34,7 @@ with open("album.json", "w") as file:
             for n, title in enumerate(titles)
         ],
         "editions": [{"name": name, "tracks": titles} for name in EDITIONS[:-1]] + [
-            {"name": "Download", "tracks": titles, "reserve_percent": 0}
+            {"name": "Download", "tracks": titles, "reserve_percent": 0, "paid_on_percent": 100}
         ],
     }, file)
 

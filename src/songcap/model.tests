@@ -105,9 +105,10 @@ fn song_rate(entry: AlbumEntry, stake: Stake, rates: RateTable, agreed: RateTabl
     }
 }
 
-fn nearest_cent(rate: Int, share: Int, copies: Int) -> Int {
-  cent = i128(10_000) * whole * whole
-  Int((i128(rate) * share * copies + cent / 2) / cent)
+// The copies are in millionths, since free goods may leave part of one.
+fn nearest_cent(rate: Int, share: Int, copy_millionths: Int) -> Int {
+  cent = i128(10_000) * whole * whole * whole
+  Int((i128(rate) * share * copy_millionths + cent / 2) / cent)
 }
 
 // Rounds each part down, and then gives a cent at a time to the first that's owed the most.
@@ -133,10 +134,19 @@ fn lot_of(entry: AlbumEntry, edition: EditionEntry, rates: RateTable, copies: In
   contract = entry.contract
   agreed = if contract.rate_date is some(day) { rates_on(entry, day) } else { rates }
   cap_rate = agreed.per_song.units * (contract.cap_percent else contract.controlled_percent).units
-  cap = nearest_cent(cap_rate * (edition.cap_songs else contract.cap_songs), whole, copies)
+
+  var paid_on = contract.paid_on_percent
+  if edition.paid_on_percent is some(some(percent)) { paid_on = percent }
+  after_free_goods = copies * paid_on.units
+  cap = nearest_cent(
+    cap_rate * (edition.cap_songs else contract.cap_songs),
+    whole,
+    after_free_goods,
+  )
 
   var owed = stakes_on(entry, edition).map(stake => {
-    due = nearest_cent(song_rate(entry, stake, rates, agreed), stake.share.percent.units, copies)
+    earning = if stake.writer.controlled { after_free_goods } else { copies * whole }
+    due = nearest_cent(song_rate(entry, stake, rates, agreed), stake.share.percent.units, earning)
     Owed { stake, due, paid: due }
   })
 

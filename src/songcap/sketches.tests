@@ -36,6 +36,7 @@ data Fraction { percent: WholePercent, rest: TenThousandths }
   where (percent, rest) == (0, 0) or (percent, rest) > (1, 0)
 
 type UpToAll = Fraction where (it.percent, it.rest) <= (100, 0)
+type PaidOn = UpToAll where it.percent > 0
 
 data Dollars { cents: Cents, rest: TenThousandths }
 type Prices = realistic | made_up(per_song: Dollars, per_minute: Dollars)
@@ -46,7 +47,7 @@ data Role { publisher: Publisher, controlled: Bool }
 data Song { seconds: Seconds, writer: (Person, Weight), others: [(Person, Weight)?; 3] }
 
 // An edition has the first song, and each other whose place in `omits` is false. That wraps around.
-data Pressing { cap_songs: CapSongs?, omits: [Bool; 3], is_reversed: Bool }
+data Pressing { cap_songs: CapSongs?, paid_on: PaidOn?, omits: [Bool; 3], is_reversed: Bool }
 
 data Terms {
   percent: UpToAll,
@@ -54,6 +55,7 @@ data Terms {
   cap_songs: CapSongs,
   frozen_on: Day?,
   pays_long_songs: Bool,
+  paid_on: PaidOn?,
 }
 
 pub data AlbumSketch {
@@ -121,6 +123,7 @@ fn Terms.contract(self) -> Contract {
     cap_songs: @cap_songs,
     rate_date: @frozen_on.map(day => date(day.text)),
     pays_long_songs: @pays_long_songs,
+    paid_on_percent: @paid_on.map(percent => percent.percentage()) else 100,
   }
 }
 
@@ -140,6 +143,7 @@ fn Song.track(self, title: Str) -> Track {
 
 fn Pressing.edition(self, name: Str, song_count: Size) -> EditionEntry {
   var entry = EditionEntry { name, tracks: [], cap_songs: @cap_songs }
+  if @paid_on is some(percent) { entry.paid_on_percent = percent.percentage() }
   for at in 0..song_count {
     if at == 0 or not @omits[at % 3] { entry.tracks.push("{at}") }
   }

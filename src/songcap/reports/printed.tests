@@ -98,12 +98,18 @@ fn percent_units(cell: Str) -> Int {
 
 // Works out a statement row's due from its share, copies and rate, as a publisher would.
 fn due_by_hand(cells: [Text]) -> Usd {
-  // The rate is one word, or three as in "75% of 0.127".
-  percent = percent_units(if cells[7] == "of" { cells[6] } else { "100%" })
+  // The copies and the rate are each one word, or three as in "85% of 1003" and "75% of 0.127".
+  (paid_on, copies_at) = if cells[6] == "of" {
+    (percent_units(cells[5]), 7)
+  } else {
+    (percent_units("100%"), 5)
+  }
+
+  percent = percent_units(if cells[copies_at + 2] == "of" { cells[copies_at + 1] } else { "100%" })
   rate = Millionths.read(cells[cells.size - 4]) else panic("that's a rate")
-  copies = cells[5].to_int() else panic("that's a count")
-  exact = i128(rate.units) * percent * percent_units(cells[4]) * copies
-  cent = 10_000_000_000_000_000
+  copies = cells[copies_at].to_int() else panic("that's a count")
+  exact = i128(rate.units) * percent * percent_units(cells[4]) * copies * paid_on
+  cent: i128 = 10_000_000_000_000_000_000_000
   Usd.units(Int((exact + cent / 2) / cent))
 }
 
