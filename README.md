@@ -69,7 +69,7 @@ have up to six decimal places, and percents up to four.
 | `rate_tables` | The statutory rates `per_song` and `per_minute`, `from` a date until the next table's. A song's full rate is the greater of the two, counting each minute that it starts. |
 | `writers` | Each one's `name` and `publisher`, and whether the artist's contract covers them (`controlled`). |
 | `tracks` | A `title`, a `length` such as `"4:05"`, and the writers' `shares`, which add up to 100 percent. |
-| `editions` | A `name`, the titles of its `tracks`, and its own `cap_songs` or `reserve_percent` if that isn't the contract's. Every track must be on an edition, even if that has no sales. |
+| `editions` | A `name`, the titles of its `tracks`, and its own `cap_songs`, `reserve_percent` or `paid_on_percent` if that isn't the contract's. Every track must be on an edition, even if that has no sales. |
 | `contract.controlled_percent` | The percent of the rate per song that the artist's shares are due. |
 | `contract.cap_songs` | The cap for each copy is this many songs, at `cap_percent` of the rate per song. |
 | `contract.cap_percent` | Optional. It's otherwise the same as `controlled_percent`. |
@@ -77,6 +77,7 @@ have up to six decimal places, and percents up to four.
 | `contract.pays_long_songs` | Optional. If it's true, the artist's long songs also earn by the minute. |
 | `contract.reserve_percent` | Optional, and 0 by default. The percent of shipped copies that's held against returns. If it or any edition's is above 0, every report needs `--quarter`. |
 | `contract.reserve_quarters` | How many quarters they're held for, from 1 to 12. It's needed if any `reserve_percent` is above 0. |
+| `contract.paid_on_percent` | Optional, and 100 by default. The percent of the copies on which the cap and the artist's shares are figured. The rest are free goods, below. |
 | `exceptions` | Optional. The negotiated terms, below. |
 
 **A publisher** is known only by its name. Two whose names differ only in upper or lower case,
@@ -87,6 +88,7 @@ spacing, invisible characters or how an accent is encoded are refused. Any other
 - `controlled_percent`, `cap_percent`, `reserve_percent` and an exception's `percent` must be 0, or
   above 1.
 - `controlled_percent` and `reserve_percent` must be at most 100.
+- `paid_on_percent` must be above 1 and at most 100, and can't be null.
 - A rate table's `per_song` and `per_minute` must be below 1.
 
 Other unlikely figures are used as written, such as a `cap_percent` of 750, a writer's share of 0.5
@@ -107,6 +109,15 @@ An exception may give an outside writer's share a fixed `rate`, or a `percent` b
 names that `writer`, or names a `track` that's a cover, which is one with no controlled share. Any
 other that would is refused. So to change only the artist's rate on a co-written song, name the
 artist too.
+
+**Free goods** are the copies that `paid_on_percent` writes off. The cap and the artist's shares, even
+those with a negotiated rate or above the cap, are figured on the rest. Those aren't rounded, so 85%
+of 1,003 is 852.55, and every count of copies is still whole, and before free goods. The summary says
+"on 85% of copies" beside each such due and cap, and a statement's row gives its copies as "85% of
+1,003".
+
+Outside writers are still paid on every copy, so don't take free goods off the sales as well. Their
+pay then takes more of the smaller cap, and the artist bears the difference.
 
 **The sales** are a CSV like [sample/sales.csv](sample/sales.csv), with the columns `edition`, `date`
 and `copies`. The rows may be in any order, and the date chooses the rate table. With `--quarter`,
@@ -148,7 +159,7 @@ that are accepted.
   shares add up to 100.
 - Every track is on at least one edition.
 - The percents, `reserve_quarters` and the statutory rates are within the limits above.
-- Each edition has its own `reserve_percent`, or else the contract's.
+- Each edition has its own `reserve_percent` and `paid_on_percent`, or else the contract's.
 - An exception gives its terms to every share that it names, and to no other. It changes nothing
   but their rate and whether they're above the cap.
 
@@ -180,7 +191,8 @@ that are accepted.
 - An outside writer is paid at least the full statutory rate, to the nearest cent, unless their rate
   is from an exception that names them, or names the track and that's a cover.
 - The artist's shares are due the contract's rate or their negotiated one, and the cap is the size
-  that's described above. It's raised by just what the shares above it are due, and they get that.
+  that's described above. Both are figured on the edition's `paid_on_percent` of the copies, and
+  rounded once. The cap is raised by just what the shares above it are due, and they get that.
 - No payment is negative, or more than the share is due.
 - Writer payments equal the label's cost plus the charge to the artist, to the cent.
 - The label's cost is the cap or all that's due, whichever is less. The artist loses exactly what goes
@@ -215,6 +227,7 @@ that are accepted.
 - That returns cancel the oldest copies, how many copies a quarter holds and releases, and that a
   quarter with no row and no release is left out of the history.
 - That a row of the history has the same counts and money as that quarter has when it's paid by itself.
+- That a `paid_on_percent` of 100 prints the same reports as leaving it out.
 - That any `reserve_percent` above 0 is refused without a quarter.
 - Refusing an exception that matches nothing or repeats a share's rate, an edition with no tracks,
   a writer who's listed twice on a track, names that differ but look the same, and publishers that
@@ -223,10 +236,10 @@ that are accepted.
   of the statements, the publishers' totals and the covers.
 
 Whole settlements are compared, to the cent, with a plain model on generated albums. Those have
-several editions, writers, publishers and rate tables, fractional shares and rates, and every kind of
-exception. The reports on such albums are read back and compared with their figures, and each due on
-a statement is worked out again from its printed share, copies and rate. Generated histories
-are paid in each of 20 quarters, and compared with a model that follows every single copy.
+several editions, writers, publishers and rate tables, fractional shares and rates, free goods, and
+every kind of exception. The reports on such albums are read back and compared with their figures, and
+each due on a statement is worked out again from its printed share, copies and rate. Generated
+histories are paid in each of 20 quarters, and compared with a model that follows every single copy.
 
 A script runs each command on 50 editions of 2,000 tracks, with 500,000 rows of sales, which
 takes under a second each. Another runs all four reports on 500,000 rows over 40 quarters of an
