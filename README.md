@@ -151,7 +151,7 @@ gives each publisher's total, and `History.up_to(album, rows, quarter)` the hist
 ## What's proved
 The proofs start at the records that `Album.new`, `Ledger.settle`, `Ledger.settle_quarter` and
 `History.up_to` are given, and stop at the figures that the reports are given. They cover all entries
-that are accepted.
+that are accepted. The totals that `summary` and `covers` add up for themselves are only tested.
 
 **The entries**
 - Each edition has just its tracks' shares, in order, with the lengths, writers, publishers and
@@ -159,7 +159,7 @@ that are accepted.
   shares add up to 100.
 - Every track is on at least one edition.
 - The percents, `reserve_quarters` and the statutory rates are within the limits above.
-- Each edition has its own `reserve_percent` and `paid_on_percent`, or else the contract's.
+- Each edition is given its own `reserve_percent` and `paid_on_percent`, or else the contract's.
 - An exception gives its terms to every share that it names, and to no other. It changes nothing
   but their rate and whether they're above the cap.
 
@@ -167,10 +167,11 @@ that are accepted.
 - Every copy sold is in just one batch: its edition's, under the table in force on its date.
 - An edition's batches are oldest first, and each has at least one row of sales.
 
-**The sales, by quarter**
-- For each edition, copies shipped less copies returned to date equal the payable copies in its
-  history, plus those in reserve, less returns carried. That holds at the end of the quarter asked
-  for, and of each one in the history.
+**The sales, by quarter.** These rules account for every copy, but don't say when it's paid for. That
+the right percent is held in reserve, and released in the right quarter, is only tested.
+- For each edition, copies shipped less copies returned to date equal its payable copies to date, plus
+  those in reserve, less returns carried. That holds at the end of the quarter asked for, and of each
+  one in the history.
 - Each quarter so far with a sales row is in the history once, in order, with just its rows' copies
   shipped and returned.
 - No more copies are paid for under a rate table than were shipped while it was in force.
@@ -179,10 +180,12 @@ that are accepted.
   empty.
 - Rows dated after a quarter change nothing in its settlement or in the history up to it, so long as
   they have a known edition and a rate table.
-- Rows are refused if one has no edition or rate table, or if any quarter so far ends with more
-  returned than shipped. Counting any others can only fail as too large.
+- The sales are refused if a row has an unknown edition or no rate table, or if any quarter so far ends
+  with more of an edition returned than shipped to date. Otherwise, counting the copies only fails if
+  a count is too large.
 - In each of the history's rows and totals, writer payments equal the label's cost plus the charge
-  to the artist, and none is negative. The totals are the sums of the rows.
+  to the artist, and none is negative. The totals are the sums of the rows. That a row's money is what
+  that quarter's statements pay is only tested.
 
 **Each batch,** with or without a quarter
 - An outside writer is paid copies × share × their statutory or negotiated rate, to the nearest cent,
@@ -190,9 +193,10 @@ that are accepted.
   share.
 - An outside writer is paid at least the full statutory rate, to the nearest cent, unless their rate
   is from an exception that names them, or names the track and that's a cover.
-- The artist's shares are due the contract's rate or their negotiated one, and the cap is the size
-  that's described above. Both are figured on the edition's `paid_on_percent` of the copies, and
-  rounded once. The cap is raised by just what the shares above it are due, and they get that.
+- The artist's shares are due the contract's rate or their negotiated one, and the cap for each copy is
+  `cap_songs` songs at `cap_percent` of the rate per song. Both are figured on the edition's
+  `paid_on_percent` of the copies, and rounded once.
+- Shares that are `above_cap` are paid all that they're due, and the cap is raised by just that much.
 - No payment is negative, or more than the share is due.
 - Writer payments equal the label's cost plus the charge to the artist, to the cent.
 - The label's cost is the cap or all that's due, whichever is less. The artist loses exactly what goes
@@ -214,19 +218,19 @@ that are accepted.
   is more than its own "saved if dropped".
 
 **Very large amounts**
-- No sum or index in this project's code can crash it, whatever a caller passes.
+- No sum or index in this project's code can crash it, however large the entries are.
 - A song's rate, a share's due, a statement's total or a cover's figure is refused as too large only if it
   really doesn't fit in 64 bits.
 
 ## What's only tested
 - Reading the JSON and the CSV, choosing statements by `--publisher`, the printed text and the exit
   codes.
-- That valid entries are accepted. Without a quarter or a reserve, sales of a known edition, on a date
-  that has a rate table, are proved to be refused only as too large. That each step refuses only what
-  doesn't fit is proved of the arithmetic above, but not of a settlement as a whole.
-- That returns cancel the oldest copies, how many copies a quarter holds and releases, and that a
-  quarter with no row and no release is left out of the history.
-- That a row of the history has the same counts and money as that quarter has when it's paid by itself.
+- That a valid album is accepted, and that a whole settlement is only refused as too large when it
+  really is. (It's proved that, with no quarter and no reserve, "too large" is the only refusal for
+  sales that have a known edition and a rate table.)
+- That returns cancel the oldest copies, and that a quarter with no row and no release is left out of
+  the history.
+- That a row of the history has the same counts as that quarter has when it's paid by itself.
 - That a `paid_on_percent` of 100 prints the same reports as leaving it out.
 - That any `reserve_percent` above 0 is refused without a quarter.
 - Refusing an exception that matches nothing or repeats a share's rate, an edition with no tracks,
@@ -246,7 +250,10 @@ takes under a second each. Another runs all four reports on 500,000 rows over 40
 ordinary album, which is as quick.
 
 ## What's checked at run time
-Each entered value is checked as it's read, such as that a rate or a count isn't negative. Settling,
-`Statement.total`, `covers.costs` and the reports fail with `TooLarge` if an amount doesn't fit in 64
-bits. Three calls of `panic` remain, each with the assumption that it checks. They, and the libraries
-that read JSON and CSV, aren't proved never to panic.
+Each entered value is checked as it's read, such as that a rate or a count isn't negative. In the JSON
+or the CSV, a bad one is refused. But code that builds a record from one, such as a `Share` of 0 percent
+or a `Sale` of -400 copies, panics, so check your own values first.
+
+Settling, `Statement.total`, `covers.costs` and the reports fail with `TooLarge` if an amount doesn't
+fit in 64 bits. Three calls of `panic` remain, each with the assumption that it checks. They, and the
+libraries that read JSON and CSV, aren't proved never to panic.
