@@ -72,3 +72,53 @@ figures are from the samples.
 6. **Should these nulls be refused?** A null `rate_date`, `cap_percent` or edition's `cap_songs` is
    taken as left out, though a null is refused in the contract's other terms. A null `rate_date`
    unfreezes the rates, and the label bears 270.00 more.
+
+## 2027-01-08, at 827b2c3 (a second look)
+I found no new bug, and the command never panicked. The code hasn't changed since the review above,
+so its two bugs are still open.
+
+### What I tried
+- 600 random albums, half of them paid by quarter with reserves, changing one thing at a time. All
+  1,564 "Saved if dropped" figures matched settling again without that cover, and the covers' costs
+  matched dropping them all. Shuffling the rows, tables, writers, tracks and exceptions changed no
+  statement. A higher cap never lowered a publisher's pay, and `--publisher` gave the full run's totals.
+- About 80 ways to write a count, date, rate, length or flag, such as 25.000, (400), 2.5E+04, a time
+  zone, 7:25:00 and 1e-999999999. Each was read rightly or refused. So were a totals row, CR line
+  endings, Latin-1, and empty or misplaced options.
+- Editions named "Total" and "All editions", and names with quotes, commas, wide characters and emoji.
+- Other large shapes: 460 rate tables, 20,000 editions, 50,000 tied tracks, 2,000 exceptions that each
+  list 50 editions, and 5,000,000 rows. Every report took under 5 seconds.
+- The library: README.md's example, albums and sales written out from records and read back, and
+  `cap.fit` on a million ties and on the largest amounts.
+
+### For the owner to decide
+These aren't counted as bugs. Each exits with 0 and gives no warning. The figures are from
+sample/album.json, and from sample/sales.csv unless other sales are given.
+
+1. **Should it check who's `controlled`?** One wrong flag moves money, and nothing compares it with
+   the `artist` or with the publisher's other writers.
+   - With Mara Quill not controlled, her own songs are listed as covers, and her charge is 15,344.30 in
+     place of 599.50.
+   - With Teo Marsh controlled, Harbor Music gets 3,320.98 for 2026-Q1 in place of 4,057.20.
+2. **Should an ignored column be able to hide sales?** Each of these files is valid CSV.
+   - With a `note` column, a ditto mark (`"`) typed as the note on two rows in a row makes the second
+     row part of the first one's note. On the sample's three CD rows, with dittos on the last two,
+     8,000 copies vanish, and writers get 19,050.00 in place of 22,860.00.
+   - With that column, `CD,2025-11-30,25,000` is 25 copies and a note of "000". It pays 11.91 in place
+     of 11,906.25. Without the column, it's refused.
+   - With an `album` column, another album's "CD" rows are paid as this one's.
+3. **Should `"above_cap": false` count, or be refused?** It's taken as left out, so another exception's
+   `true` wins, though two rates for one share are refused. Add `{"writer": "Ida Sorrel", "above_cap":
+   true}` and `{"track": "Winter Waltz", "writer": "Ida Sorrel", "percent": 100, "above_cap": false}`.
+   Her Winter Waltz is still paid above the cap, and the label bears its 756.00.
+4. **Should unlikely dates and lengths be refused?**
+   - With the second rate table from 2062 in place of 2026, or left out, outside writers get the old
+     rates, and all writers get 154.00 less. NOTES.md says that the latest table has no end.
+   - A `rate_date` of 9999-12-31 is accepted, and the label bears 877.50 more.
+   - With The Long River at "725:00" in place of "7:25", the artist is charged 809,497.70.
+5. **Should the cure for the two bugs above cover these too?** Each pair also makes two publishers, with
+   2,032.00 of the 7,429.50 going to the first. They could be called misspellings, which you've accepted.
+   - "Μουσική Αθήνα" and "ΜΟΥΣΙΚΗ ΑΘΗΝΑ", since Greek drops its accents in capitals, and "Éditions
+     Rive" and "EDITIONS RIVE".
+   - "Hi-Fi Music" with a plain hyphen and with a non-breaking one.
+   - "Harbor Music" with and without a U+FFFC or U+2800 at its end, which can print as nothing.
