@@ -1,15 +1,8 @@
 # Notes
 
-## Open questions for the owner
-- **Should free goods ever reduce an outside writer's pay?** The free goods ticket figures
-  "royalties" on `paid_on_percent` of the copies, and doesn't mention outside writers. Doing that to
-  their shares would break rules 1, 4 and 8, so they're still paid on every copy, even at a
-  negotiated rate or above the cap. The cap does shrink, so their pay takes more of it, and the
-  artist bears the difference. If an outside writer has agreed to free goods, the clerk can give them
-  a lower rate by an exception that names them, such as a `percent` of 85.
-
 ## Rules that must always hold
-1. An outside writer is paid their full rate, whatever the cap is.
+1. An outside writer is paid their full rate, whatever the cap is. Free goods never reduce their pay,
+   since they're a term of a contract that the outside writer didn't sign.
 2. No payment is negative, and nobody is paid more than their rate.
 3. Writer payments equal the label's capped cost plus the charge to the artist, to the cent.
 4. A co-written song is reduced only in its artist-controlled share.
