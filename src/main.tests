@@ -832,3 +832,49 @@ test "only what's figured on fewer than all the copies shows a percent of them" 
     ]
   })
 }
+
+// Expects each report to refuse these sales, with and without a quarter.
+fn expect_sales_refused(sales: Str, message: Str) {
+  write_file("bad.csv", sales)
+  for report in ["summary", "statements", "covers"]
+      + quarterly_reports.map(name => "{name} --quarter 2025-Q4") {
+    expect run_command("{report} album.json bad.csv") == refused("bad.csv: {message}")
+  }
+}
+
+test "an extra column in the sales is refused, since it could hide copies" {
+  noted = "edition,date,copies,note\n"
+  (sales, column) = each(
+    (noted + "CD,2025-11-30,25,000\n", `"note"`),
+    (
+      noted + "CD,2025-11-30,25000,first\nCD,2025-12-31,15000,\"\nCD,2026-01-31,8000,\"\n",
+      `"note"`,
+    ),
+    (noted, `"note"`),
+    ("edition,date,copies,returns\nCD,2025-11-30,25000,4000\n", `"returns"`),
+    ("album,edition,date,copies\nNight Bus,CD,2025-11-30,25000\n", `"album"`),
+    ("edition,date,copies,\nCD,2025-11-30,25,000\n", "with no name"),
+  )
+  with_sample(() => {
+    expect_sales_refused(
+      sales,
+      "there's an extra column {column}: the sales have just edition, date and copies",
+    )
+  })
+}
+
+test "the sales' three columns may be in any order, quoted or spaced, and have no rows" {
+  sold = "Total 11,906.25 11,906.25 0.00 2,405.00"
+  (sales, totals) = each(
+    ("copies,edition,date\n25000,\"CD\",2025-11-30\n", sold),
+    ("\u{feff}copies,edition,date\r\n25000,\"CD\",2025-11-30\r\n", sold),
+    ("edition, date, copies\nCD,2025-11-30,25000\n", sold),
+    ("\nedition,date,copies\n\n,,\nCD,2025-11-30,25000\n", sold),
+    ("edition,date,copies\n", "Total 0.00 0.00 0.00 0.00"),
+  )
+  period = each("", " --quarter 2025-Q4")
+  with_sample(() => {
+    write_file("sales.csv", sales)
+    expect lines_of("summary album.json sales.csv{period}").last() == totals
+  })
+}
