@@ -22,6 +22,7 @@
     back, so returns never make a payment negative.
 13. A publisher can work out each due again from what their statement prints.
 14. A `paid_on_percent` of 100 gives the same reports as leaving it out.
+15. Every row of an accepted sales file is counted, and no cell in it is ignored.
 
 ## Other rules that a user would notice
 - Each edition has its own cap, and so do its sales under each rate table. Room left in one never
@@ -62,7 +63,8 @@
 - Shares add up to exactly 100, so thirds are 33.3333, 33.3333 and 33.3334.
 - A song in the public domain is entered with a stand-in writer and an exception with a `rate` of 0.
 - A sale that's dated before every rate table is refused, and so is an unknown field in the album.
-  Other columns in the sales are ignored.
+- An empty line in the sales, or a spreadsheet's blank row (`,,`), holds nothing and isn't a row.
+  Spaces and tabs around a cell or a column's name don't count.
 - The latest rate table has no end, so a sale far in the future is priced by it.
 - A `rate_date` may be later than a sale, and still sets that sale's cap and the artist's rate.
 - A publisher whose shares were cut to nothing still gets a statement. An edition with no sales, or

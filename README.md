@@ -119,10 +119,13 @@ of 1,003 is 852.55, and every count of copies is still whole, and before free go
 Outside writers are still paid on every copy, so don't take free goods off the sales as well. Their
 pay then takes more of the smaller cap, and the artist bears the difference.
 
-**The sales** are a CSV like [sample/sales.csv](sample/sales.csv), with the columns `edition`, `date`
-and `copies`. The rows may be in any order, and the date chooses the rate table. With `--quarter`,
-they're the whole history, and negative copies were returned. Without it, they're just the period
-being paid, and negative copies are refused.
+**The sales** are a CSV like [sample/sales.csv](sample/sales.csv), with just the columns `edition`,
+`date` and `copies`, in any order. Any other column is refused, even one that's empty or has no name,
+since it could hide copies. So delete other columns first.
+
+The rows may be in any order, and the date chooses the rate table. With `--quarter`, they're the whole
+history, and negative copies were returned. Without it, they're just the period being paid, and
+negative copies are refused.
 
 ## Using the library
 It reads no files itself. In a module in src/:
@@ -225,6 +228,7 @@ the right percent is held in reserve, and released in the right quarter, is only
 ## What's only tested
 - Reading the JSON and the CSV, choosing statements by `--publisher`, the printed text and the exit
   codes.
+- That every row of an accepted sales file is counted, and that no cell in it is ignored.
 - That a valid album is accepted, and that a whole settlement is only refused as too large when it
   really is. (It's proved that, with no quarter and no reserve, "too large" is the only refusal for
   sales that have a known edition and a rate table.)

@@ -30,6 +30,7 @@ pub type Ledger {
 pub data Account { edition: Name, batches: List<Batch>, counts: Counts? = none }
 
 pub type SaleProblem =
+  | extra_column(Text)
   | unknown_edition(Text)
   | no_rates(time.Date)
   | too_many_returns(edition: Text, quarter: Quarter)
@@ -37,6 +38,10 @@ pub type SaleProblem =
 pub SaleProblem is Shown {
   fn text(self) -> Text {
     match self {
+      :extra_column(name) => {
+        which = if name.is_empty() { "with no name" } else { "\"{name}\"" }
+        "there's an extra column {which}: the sales have just edition, date and copies"
+      }
       :unknown_edition(name) => "the album has no edition \"{name}\""
       :no_rates(date) => "no rate table is in force on {date}"
       :too_many_returns(edition, quarter) =>
@@ -52,9 +57,21 @@ pub NeedsQuarter is Shown {
   fn text(self) -> LogLine { "a reserve_percent above 0 needs a quarter" }
 }
 
-// Reads a CSV with the columns edition, date and copies.
-pub fn sales_from_csv(text: Str) -> List<Sale> {
-  csv.decode<Sale>(text, ',', csv.RecordOptions { trim_cells: true })
+// Reads a CSV with just the columns edition, date and copies.
+pub fn sales_from_csv(text: Str) -> List<Sale> { rows_from_csv<Sale>(text) }
+
+// `csv.decode` passes over a column that has no field. Any such column could hide copies: it may
+// hold the 000 of 25,000, or a ditto mark that opens a quote and swallows the next row.
+internal fn rows_from_csv<Row: csv.Csv + Owned>(text: Str) -> List<Row> {
+  var header = csv.reader(text, ','), unseen = Set.of(csv.column_names<Row>())
+  if header.next() {
+    for cell in header.row {
+      name = cell.trim_chars(ascii_set(" \t"))  // As `trim_cells` does.
+      if not unseen.swap_remove(name) { fail SaleProblem.extra_column(name) }
+    }
+  }
+
+  csv.decode<Row>(text, ',', csv.RecordOptions { trim_cells: true })
 }
 
 // The copies sold, by edition and by the first day of their rate table.

@@ -39,13 +39,12 @@ test "a sale that can't be priced is refused" {
 }
 
 test "the sales' columns are found by name, and one that's missing or repeated is refused" {
-  expect sales_from_csv("copies,shop,date,edition\n3,Corner,2021-01-01,CD\n")
+  expect sales_from_csv("copies,date,edition\n3,2021-01-01,CD\n")
     == [Sale { edition: "CD", date: date("2021-01-01"), copies: 3 }]
   expect sales_from_csv("edition,date\n") fails csv.RecordError { column: "copies", .. }
-  expect sales_from_csv("edition,date,copies,copies\nCD,2021-01-01,1,2\n") fails csv.ParseError {
-    line: 1,
-    ..,
-  }
+  repeated =
+    each("edition,date,copies,copies\nCD,2021-01-01,1,2\n", "edition,date,copies, copies\n")
+  expect sales_from_csv(repeated) fails SaleProblem.extra_column("copies")
 }
 
 table Heading | text: Str {

@@ -23,10 +23,8 @@ pub data Timeline {
   last: Closing,
 }
 
-// Reads a CSV with the columns edition, date and copies.
-pub fn from_csv(text: Str) -> List<Movement> {
-  csv.decode<Movement>(text, ',', csv.RecordOptions { trim_cells: true })
-}
+// Reads a CSV with just the columns edition, date and copies.
+pub fn from_csv(text: Str) -> List<Movement> { ledger.rows_from_csv<Movement>(text) }
 
 pub fn Movement.quarter(self) -> Quarter { Quarter.containing(@date) }
 
