@@ -878,3 +878,60 @@ test "the sales' three columns may be in any order, quoted or spaced, and have n
     expect lines_of("summary album.json sales.csv{period}").last() == totals
   })
 }
+
+fn with_publishers(teos: Str, idas: Str) -> Text {
+  with_idas_publisher(idas)
+    .replace(`Marsh", "publisher": "Harbor Music`, `Marsh", "publisher": "` + teos)
+}
+
+// Returns the sample's album with a further edition, which has only Last Stop.
+fn with_edition(name: Str) -> Text {
+  changed(
+    `{"name": "Single"`,
+    `{"name": "` + name + `", "tracks": ["Last Stop"]}, {"name": "Single"`,
+  )
+}
+
+const sample_totals = "Total 28,777.63 28,178.13 599.50 7,172.50"
+
+test "a missing or an extra space doesn't split a publisher in two" {
+  with_sample(() => {
+    for (teos, idas) in [
+      ("Harbor Music", "HarborMusic"),
+      ("Harbor Music", "Har bor Music"),
+      ("J. R. Music", "J.R. Music"),
+    ] {
+      expect_every_command_refuses(
+        with_publishers(teos, idas),
+        "the publisher \"{teos}\" is spelled in two ways that look the same",
+      )
+    }
+
+    expect_every_command_refuses(
+      with_idas_publisher("harbormusic"),
+      `the publisher "Harbor Music" is also spelled "harbormusic", with other capitals`,
+    )
+  })
+}
+
+test "a missing space doesn't make another writer, track or edition, but other capitals do" {
+  with_sample(() => {
+    problem = "is spelled in two ways that look the same"
+    writer = `{"name": "IdaSorrel", "publisher": "Harbor Music", "controlled": false}, `
+    expect_every_command_refuses(
+      changed(`{"name": "Léon`, writer + `{"name": "Léon`),
+      "the writer \"Ida Sorrel\" {problem}",
+    )
+
+    track = `{"title": "LastStop", "length": "3:41", `
+      + `"shares": [{"writer": "Mara Quill", "percent": 100}]}, `
+    expect_every_command_refuses(
+      changed(`{"title": "Sodium`, track + `{"title": "Sodium`)
+        .replace(`"CD", "tracks": [`, `"CD", "tracks": ["LastStop", `),
+      "the track \"Last Stop\" {problem}",
+    )
+
+    expect_every_command_refuses(with_edition("DeluxeLP"), "the edition \"Deluxe LP\" {problem}")
+    expect summary_of(with_edition("cd")).last() == sample_totals
+  })
+}
