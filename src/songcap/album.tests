@@ -86,6 +86,7 @@ test "an exception has to say whom it's for, and give one rate" {
 }
 
 table Gap  | text: Str {
+  closed   | ""
   space    | " "
   doubled  | "  "
   no_break | "\u{a0}"
@@ -102,8 +103,9 @@ table Unseen      | text: Str {
 type Accent = plain | one_character | two_characters
 type Capitals = initials | upper | lower | vowel_too
 
-// A way to type "Léon Oak", or "Leon Oak", which is another name.
-data Spelling { accent: Accent, capitals: Capitals, gap: Gap, unseen: [Unseen; 3] }
+// A way to type "Léon Oak", or "Leon Oak", which is another name. There may be a gap after any
+// letter but the last.
+data Spelling { accent: Accent, capitals: Capitals, gaps: [Gap; 6], unseen: [Unseen; 3] }
 
 fn Spelling.name(self) -> Name {
   [first, middle, last] = @unseen
@@ -113,13 +115,15 @@ fn Spelling.name(self) -> Name {
     :two_characters => "e{middle.text}\u{301}"
   }
 
-  words = match @capitals {
-    :initials => "L{vowel}on{@gap.text}Oak"
-    :upper => "L{unicode.upper(vowel)}ON{@gap.text}OAK"
-    :lower => "l{vowel}on{@gap.text}oak"
-    :vowel_too => "L{unicode.upper(vowel)}on{@gap.text}Oak"
+  letters: List<Text> = match @capitals {
+    :initials => ["L", vowel, "o", "n", "O", "a", "k"]
+    :upper => ["L", unicode.upper(vowel), "O", "N", "O", "A", "K"]
+    :lower => ["l", vowel, "o", "n", "o", "a", "k"]
+    :vowel_too => ["L", unicode.upper(vowel), "o", "n", "O", "a", "k"]
   }
 
+  var words = copy letters[0]
+  for at, gap in @gaps { words.add("{gap.text}{letters[at + 1]}") }
   "{first.text}{words}{last.text}"
 }
 
@@ -138,7 +142,7 @@ fn Named.add_to(self, edit entry: AlbumEntry, name: Name, id: Name) {
   }
 }
 
-test "names are only told apart if they look different, and publishers never by their capitals" (
+test "names are only told apart by their letters, and publishers never by their capitals" (
   kind: Named,
   one: Spelling,
   other: Spelling,
