@@ -56,7 +56,8 @@
   a share a second rate. So is one with `"editions": []` or a null: a field that doesn't apply is
   left out.
 - Names match exactly, including case. Two publishers, writers, tracks or editions are refused if
-  their names differ only in spacing, in invisible characters or in how an accent is encoded.
+  their names differ only in spacing, in invisible characters or in how an accent is encoded. Spacing
+  includes a space that one has and the other lacks, as in "Last Stop" and "LastStop".
 - Two publishers are also refused if they only differ as "Straße" and "Strasse" do, since both are
   "STRASSE" in capitals.
 - A writer has one publisher on an album, and a track appears at most once on an edition.

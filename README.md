@@ -81,8 +81,9 @@ have up to six decimal places, and percents up to four.
 | `exceptions` | Optional. The negotiated terms, below. |
 
 **A publisher** is known only by its name. Two whose names differ only in upper or lower case,
-spacing, invisible characters or how an accent is encoded are refused. Any other misspelling, such as
-"Harbour Music" beside "Harbor Music", makes a second publisher, with its own statements.
+spacing, invisible characters or how an accent is encoded are refused. That includes a missing
+space, as in "HarborMusic". Any other misspelling, such as "Harbour Music" beside "Harbor Music", makes
+a second publisher, with its own statements.
 
 **A figure in the wrong unit** is refused. Write 75 for 75%, and 0.131 for 13.1 cents.
 - `controlled_percent`, `cap_percent`, `reserve_percent` and an exception's `percent` must be 0, or

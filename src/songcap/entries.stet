@@ -89,20 +89,23 @@ pub Exception is Json { null_is_none = false }
 
 fn is_name(text: Str) -> Bool {
   chars = text.char_list()
-  chars.any(char => not char.is_space() and not unicode.is_default_ignorable(char))
+  chars.any(is_visible)
     and unicode.trim(text) == text
     and not chars.any(char => char.is_unsafe_to_print())
 }
 
-// What a reader sees of a name: no invisible characters, one plain space between words, and each
-// accent encoded one way.
+fn is_visible(char: Char) -> Bool {
+  not char.is_space() and not unicode.is_default_ignorable(char)
+}
+
+// What a reader sees of a name: no spaces or invisible characters, and each accent encoded one way.
 pub fn appearance(name: Str) -> Text {
   var visible = ""
   for char in name.chars {
-    if not unicode.is_default_ignorable(char) { visible.push_char(char) }
+    if is_visible(char) { visible.push_char(char) }
   }
 
-  unicode.nfc(unicode.words(visible).join(" "))
+  unicode.nfc(visible)
 }
 
 // In Turkish, the capital of i is İ, and I is the capital of ı.
