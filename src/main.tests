@@ -935,3 +935,31 @@ test "a missing space doesn't make another writer, track or edition, but other c
     expect summary_of(with_edition("cd")).last() == sample_totals
   })
 }
+
+test "a dotted or a dotless i doesn't split a publisher in two" {
+  (teos, idas) = each(
+    ("Yıldız Music", "YILDIZ MUSIC"),
+    ("Yıldız Music", "YILDIZ MUSİC"),
+    ("Yıldız Music", "Yildiz Music"),
+    ("İzmir Music", "izmir MUSIC"),
+  )
+  with_sample(() => {
+    expect_every_command_refuses(
+      with_publishers(teos, idas),
+      "the publisher \"{teos}\" is also spelled \"{idas}\", with other capitals",
+    )
+  })
+}
+
+test "another letter, accent, hyphen or apostrophe still makes a second publisher" {
+  (teos, idas) = each(
+    ("Yıldız Music", "Yaldız Music"),
+    ("Éditions Rive", "EDITIONS RIVE"),
+    ("Hi-Fi Music", "Hi\u{2011}Fi Music"),
+    ("O'Neil", "O’Neil"),
+  )
+  with_sample(() => {
+    write_file("two.json", with_publishers(teos, idas))
+    expect lines_of("statements two.json sales.csv --quarter 2025-Q4").has("{teos} 2,032.00")
+  })
+}
