@@ -166,12 +166,59 @@ test "a publisher's capitals may follow another language's rules" {
     ("Işık Müzik", "IŞIK MÜZİK"),
     ("Iris", "IRIS"),
   )
-  answer = refusal(entry => {
+  expect with_publishers(one, other)
+    == "the publisher \"{one}\" is also spelled \"{other}\", with other capitals"
+}
+
+fn with_publishers(one: Name, other: Name) -> Text {
+  refusal(entry => {
     entry.writers[0].publisher = one
     entry.writers[2].publisher = other
   })
+}
 
-  expect answer == "the publisher \"{one}\" is also spelled \"{other}\", with other capitals"
+// Ways to type a letter, and which letter each one counts as.
+table Letter     | text: Str  | counts_as: Str {
+  small          | "i"        | "i"
+  capital        | "I"        | "i"
+  dotless        | "ı"        | "i"
+  dotted         | "İ"        | "i"
+  dotted_in_two  | "I\u{307}" | "i"
+  dotted_lowered | "i\u{307}" | "i"
+  acute          | "í"        | "í"
+  capital_acute  | "Í"        | "í"
+  dotless_acute  | "ı\u{301}" | "í"
+  hooked         | "į"        | "į"
+  dotted_hooked  | "İ\u{328}" | "į"
+  z              | "z"        | "z"
+  dotted_z       | "Ż"        | "ż"
+}
+
+test "two publishers are told apart just by their letters, of which i, ı, I and İ are one" {
+  names = Letter.all.flat_map(first => Letter.all.map(second => (first, second)))
+  var misjudged = List<(Text, Text)>()
+  for (a, b) in names {
+    for (c, d) in names.filter(each => each != (a, b)) {
+      (one, other) = ("{a.text}{b.text}", "{c.text}{d.text}")
+      are_two = a.counts_as != c.counts_as or b.counts_as != d.counts_as
+      if (with_publishers(one, other) == "accepted") != are_two { misjudged.push((one, other)) }
+    }
+  }
+
+  expect misjudged == []
+}
+
+test "no publisher is accepted beside its own capitals or small letters, in any script" {
+  for code in u32(0)..0x20000 {
+    char = Char.of(code) else continue
+    if not unicode.is_upper(char) and not unicode.is_lower(char) { continue }
+
+    name = "Iıiİ{char}"
+    for other in [unicode.upper(name), unicode.lower(name)] {
+      expect with_publishers(name, other)
+        == "the publisher \"{name}\" is also spelled \"{other}\", with other capitals"
+    }
+  }
 }
 
 test "a name that prints as nothing is refused" {
