@@ -23,6 +23,7 @@
 13. A publisher can work out each due again from what their statement prints.
 14. A `paid_on_percent` of 100 gives the same reports as leaving it out.
 15. Every row of an accepted sales file is counted, and no cell in it is ignored.
+16. No accepted album has two publishers whose names differ only in spacing and capitals.
 
 ## Other rules that a user would notice
 - Each edition has its own cap, and so do its sales under each rate table. Room left in one never
@@ -59,7 +60,7 @@
   their names differ only in spacing, in invisible characters or in how an accent is encoded. Spacing
   includes a space that one has and the other lacks, as in "Last Stop" and "LastStop".
 - Two publishers are also refused if they only differ as "Straße" and "Strasse" do, since both are
-  "STRASSE" in capitals.
+  "STRASSE" in capitals. A dot above an i never counts as an accent, since that's how İ is encoded.
 - A writer has one publisher on an album, and a track appears at most once on an edition.
 - Shares add up to exactly 100, so thirds are 33.3333, 33.3333 and 33.3334.
 - A song in the public domain is entered with a stand-in writer and an exception with a `rate` of 0.

@@ -82,8 +82,9 @@ have up to six decimal places, and percents up to four.
 
 **A publisher** is known only by its name. Two whose names differ only in upper or lower case,
 spacing, invisible characters or how an accent is encoded are refused. That includes a missing
-space, as in "HarborMusic". Any other misspelling, such as "Harbour Music" beside "Harbor Music", makes
-a second publisher, with its own statements.
+space, as in "HarborMusic", and i, ı, I and İ count as one letter. Any other misspelling, such as
+"Harbour Music" beside "Harbor Music", makes a second publisher, with its own statements. So does a
+dropped accent, as in "EDITIONS" beside "Éditions", or another kind of hyphen or apostrophe.
 
 **A figure in the wrong unit** is refused. Write 75 for 75%, and 0.131 for 13.1 cents.
 - `controlled_percent`, `cap_percent`, `reserve_percent` and an exception's `percent` must be 0, or
@@ -239,8 +240,8 @@ the right percent is held in reserve, and released in the right quarter, is only
 - That a `paid_on_percent` of 100 prints the same reports as leaving it out.
 - That any `reserve_percent` above 0 is refused without a quarter.
 - Refusing an exception that matches nothing or repeats a share's rate, an edition with no tracks,
-  a writer who's listed twice on a track, names that differ but look the same, and publishers that
-  differ only in case.
+  a writer who's listed twice on a track, names that differ only in spacing or look the same, and
+  publishers that differ only in spacing and capitals.
 - Which squeezed shares get the odd cents, how the covers' cost is divided among them, and the order
   of the statements, the publishers' totals and the covers.
 

@@ -2,9 +2,7 @@
 import json
 import time
 import ./cap { Standing }
-import ./entries {
-  AlbumEntry, CaseRules, Contract, EditionEntry, Exception, Name, Share, Track, Writer,
-}
+import ./entries { AlbumEntry, Contract, EditionEntry, Exception, Name, Share, Track, Writer }
 import ./exceptions { Deal }
 import ./rates { Count, Length, PaidOnPercent, Percent, Percentage, RateTable, SharePercent }
 
@@ -529,11 +527,9 @@ fn refuse_lookalikes(what: Str, names: [Text]) {
 // A publisher is the one name that isn't checked against a list, so a slip in its capitals would go
 // unnoticed.
 fn refuse_other_capitals(publishers: [Text]) {
-  for rules in CaseRules.all {
-    var spellings = Map<Text, Text>()
-    for name in publishers {
-      first = spellings.get_or_insert(rules.without_case(name), name)
-      if first != name { fail AlbumProblem.other_capitals(first, name) }
-    }
+  var spellings = Map<Text, Text>()
+  for name in publishers {
+    first = spellings.get_or_insert(entries.without_case(name), name)
+    if first != name { fail AlbumProblem.other_capitals(first, name) }
   }
 }

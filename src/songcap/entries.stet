@@ -108,13 +108,18 @@ pub fn appearance(name: Str) -> Text {
   unicode.nfc(visible)
 }
 
-// In Turkish, the capital of i is İ, and I is the capital of ı.
-pub type CaseRules = usual | turkish
+// Returns the same text for names whose appearances differ only in upper or lower case. In Turkish,
+// the capital of i is İ, and I is the capital of ı. A name may mix languages, so all four count as
+// one letter.
+pub fn without_case(name: Str) -> Text {
+  // With its accents taken apart, İ is an i and then this mark.
+  dot_above = '\u{307}'
 
-// Returns the same text for names whose appearances differ only in upper or lower case.
-pub fn CaseRules.without_case(self, name: Str) -> Text {
-  unicode.name_key(match self {
-    :usual => appearance(name)
-    :turkish => appearance(name).replace("İ", "i").replace("I", "ı")
-  })
+  var key = "", is_on_i = false
+  for char in unicode.nfd(unicode.name_key(appearance(name))).replace("ı", "i").chars {
+    if unicode.category(char) is not :nonspacing_mark { is_on_i = char == 'i' }
+    if not (is_on_i and char == dot_above) { key.push_char(char) }
+  }
+
+  key
 }
