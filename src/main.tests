@@ -963,3 +963,44 @@ test "another letter, accent, hyphen or apostrophe still makes a second publishe
     expect lines_of("statements two.json sales.csv --quarter 2025-Q4").has("{teos} 2,032.00")
   })
 }
+
+const ida_above = `{"writer": "Ida Sorrel", "above_cap": true}`
+
+const idas_waltz_under =
+  `{"track": "Winter Waltz", "writer": "Ida Sorrel", "percent": 100, "above_cap": false}`
+
+const moonlight_under = `{"track": "Paper Moonlight", "percent": 100, "above_cap": false}`
+
+test "an above_cap of false isn't overruled by another exception's true" {
+  with_sample(() => {
+    problem = `contradicts an earlier one's above_cap for "Ida Sorrel" on`
+    for both in ["{ida_above}, {idas_waltz_under}", "{idas_waltz_under}, {ida_above}"] {
+      expect_every_command_refuses(
+        with_third_exception(both),
+        "exception 4 {problem} \"Winter Waltz\"",
+      )
+    }
+
+    expect_every_command_refuses(
+      with_third_exception(moonlight_under),
+      "exception 3 {problem} \"Paper Moonlight\"",
+    )
+  })
+}
+
+test "an above_cap that's false on another edition, or left out, contradicts nothing" {
+  with_sample(() => {
+    on_cd = moonlight_under.replace(`"percent"`, `"editions": ["CD"], "percent"`)
+    expect summary_of(with_third_exception(on_cd)).last() == sample_totals
+    expect summary_of(with_third_exception(idas_waltz_under)).last() == sample_totals
+
+    left_out = idas_waltz_under.replace(`, "above_cap": false`, "")
+    expect summary_of(with_third_exception("{ida_above}, {left_out}")).last()
+      == "Total 34,940.13 34,940.13 0.00 1,010.00"
+
+    expect_every_command_refuses(
+      with_third_exception(`{"track": "Last Stop", "above_cap": false}`),
+      `"exceptions[2]": needs a percent, a rate or above_cap`,
+    )
+  })
+}
