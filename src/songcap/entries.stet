@@ -75,13 +75,15 @@ pub data Exception {
   percent: Percent? = none,
   // A fixed rate for each copy.
   rate: Rate? = none,
-  // The label pays these shares in full, by raising the cap by what they're due.
-  above_cap: Bool = false,
+  // If it's true, the label pays these shares in full, by raising the cap by what they're due. If
+  // it's false they stay under the cap, and if it's none that's left to the other exceptions.
+  above_cap: Bool? = none,
 }
   where track is not none or writer is not none or editions is not none,
     "needs a track, a writer or editions",
     percent is none or rate is none, "can't have both a percent and a rate",
-    percent is not none or rate is not none or above_cap, "needs a percent, a rate or above_cap"
+    percent is not none or rate is not none or above_cap == true,
+    "needs a percent, a rate or above_cap"
 
 // A null may be a name that's still to be filled in, and reading it as "all" would change other
 // writers' pay.

@@ -112,7 +112,11 @@ pub spec fn has_credits(edition: Edition, entered: [Credit], exceptions: [Except
 spec fn has_terms(credit: Credit, was: Credit, edition: Name, exceptions: [Exception]) -> Bool {
   credit == Credit { ..was, deal: credit.deal, above_cap: credit.above_cap }
     and credit.above_cap
-      == (was.above_cap or any each in exceptions { is_for(each, edition, was) and each.above_cap })
+      == (was.above_cap
+        or any each in exceptions { is_for(each, edition, was) and each.above_cap == true })
+    and (every each in exceptions {
+      if is_for(each, edition, was) and each.above_cap == false { not credit.above_cap }
+    })
     and (credit.deal == was.deal
       or any each in exceptions { is_for(each, edition, was) and sets_rate(each) })
     and every each in exceptions {
@@ -173,7 +177,7 @@ fn needs_writer(exception: Exception, credit: Credit, covers: Set<Text>) -> Bool
 }
 
 fn grant(exception: Exception, number: Int, edit credit: Credit) {
-  if exception.above_cap { credit.above_cap = true }
+  if exception.above_cap == true { credit.above_cap = true }
   if deal_of(exception) is some(deal) {
     if credit.deal is not none {
       fail ExceptionProblem { number, reason: :second_rate(credit.track, credit.writer) }

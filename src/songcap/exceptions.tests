@@ -96,6 +96,27 @@ test "a share can't have two rates" {
     == `exception 2 gives "Bo" a second rate on "Duet"`
 }
 
+test "a true and a false above_cap are refused just if they meet, whatever comes between them" {
+  (above, meets) = each(
+    (Exception { writer: "Bo", above_cap: true }, true),
+    (Exception { track: "Duet", above_cap: true }, true),
+    (Exception { editions: ["CD"], above_cap: true }, true),
+    (Exception { writer: "Ann", above_cap: true }, false),
+    (Exception { track: "Epic", above_cap: true }, false),
+    (Exception { editions: ["Deluxe"], above_cap: true }, false),
+  )
+  under = Exception { writer: "Bo", editions: ["CD"], percent: 100, above_cap: false }
+  between = Exception { writer: "Cy", percent: 100 }
+  (first, last) = each((above, under), (under, above))
+
+  expect refusal([first, between, last])
+    == if meets {
+      `exception 3 contradicts an earlier one's above_cap for "Bo" on "Duet"`
+    } else {
+      "accepted"
+    }
+}
+
 test "an exception needs its own writer, whatever the others name" {
   other = each(
     Exception { writer: "Bo", above_cap: true },

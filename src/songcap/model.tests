@@ -48,7 +48,7 @@ fn stakes_on(entry: AlbumEntry, edition: EditionEntry) -> List<Stake> {
   stakes
 }
 
-fn Owed.is_capped(self) -> Bool { not @stake.exceptions.any(each => each.above_cap) }
+fn Owed.is_capped(self) -> Bool { not @stake.exceptions.any(each => each.above_cap == true) }
 fn Owed.can_be_cut(self) -> Bool { @is_capped() and @stake.writer.controlled }
 
 // Whether an exception that matches this stake would have to name its writer, and doesn't.
@@ -69,6 +69,9 @@ fn is_allowed(entry: AlbumEntry, exception: Exception) -> Bool {
       if rates > 1 or stake.exceptions.any(each => needs_writer(entry, stake, each)) {
         return false
       }
+
+      said = stake.exceptions.filter_map(each => each.above_cap)
+      if said.has(true) and said.has(false) { return false }
 
       if stake.exceptions.has(exception) { matched.push(edition.name) }
     }

@@ -68,7 +68,7 @@ pub data AlbumSketch {
   pressings: [Pressing; 3],
 }
 
-type Grant = above_cap | percent(Fraction, above_cap: Bool) | rate(Dollars, above_cap: Bool)
+type Grant = above_cap | percent(Fraction, above_cap: Bool?) | rate(Dollars, above_cap: Bool?)
 
 pub data ExceptionSketch { song: Size?, writer: Person?, editions: [Format; 2]?, grant: Grant }
 pub data SaleSketch { edition: Format, day: Day, copies: Copies }
