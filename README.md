@@ -107,6 +107,10 @@ or a fixed `rate` of 13.1.
 The last one frees an edition from the contract's rate and cap altogether. It gives every share there
 a rate, so no other exception may give them one.
 
+`"above_cap": false`, beside a `percent` or a `rate`, keeps the shares under the cap. The album is
+refused if another exception says true for the same share on the same edition. One that leaves
+`above_cap` out says neither.
+
 An exception may give an outside writer's share a fixed `rate`, or a `percent` below 100, only if it
 names that `writer`, or names a `track` that's a cover, which is one with no controlled share. Any
 other that would is refused. So to change only the artist's rate on a co-written song, name the
@@ -166,7 +170,8 @@ that are accepted. The totals that `summary` and `covers` add up for themselves 
 - The percents, `reserve_quarters` and the statutory rates are within the limits above.
 - Each edition is given its own `reserve_percent` and `paid_on_percent`, or else the contract's.
 - An exception gives its terms to every share that it names, and to no other. It changes nothing
-  but their rate and whether they're above the cap.
+  but their rate and whether they're above the cap. A share is above the cap just if an exception for
+  it says true, and never if one says false.
 
 **The sales, without a quarter.** A *batch* is an edition's copies under one rate table.
 - Every copy sold is in just one batch: its edition's, under the table in force on its date.

@@ -13,6 +13,7 @@ pub type Reason =
   | matches_nothing
   | not_on(edition: Text)
   | second_rate(track: Text, writer: Text)
+  | contradiction(track: Text, writer: Text)
   | needs_writer(track: Text, writer: Text)
 
 pub ExceptionProblem is Shown {
@@ -21,6 +22,8 @@ pub ExceptionProblem is Shown {
       :matches_nothing => "matches no writer's share on any edition"
       :not_on(edition) => "matches no writer's share on an edition named \"{edition}\""
       :second_rate(track, writer) => "gives \"{writer}\" a second rate on \"{track}\""
+      :contradiction(track, writer) =>
+        "contradicts an earlier one's above_cap for \"{writer}\" on \"{track}\""
       :needs_writer(track, writer) =>
         "needs a \"writer\": it could cut the pay of \"{writer}\" on \"{track}\""
     }
@@ -28,8 +31,9 @@ pub ExceptionProblem is Shown {
 }
 
 // An exception that matches nothing is refused, since it's probably a misspelling that would leave
-// someone at the wrong rate. So are two rates for one share, so that the order never matters, and
-// a lower rate for an outside writer who wasn't singled out. `covers` has the covers' titles.
+// someone at the wrong rate. So are two rates for one share, or both a true and a false
+// `above_cap`, so that the order never matters, and a lower rate for an outside writer who wasn't
+// singled out. `covers` has the covers' titles.
 pub fn apply(
   exceptions: [Exception],
   covers: Set<Text>,
@@ -45,15 +49,20 @@ pub fn apply(
     every each in exceptions { only_cuts_by_name(each, entered, covers) }
   }
 
+  // The shares that have an `above_cap` of false, by their edition's place and their own.
+  var kept_under = Set<(Int, Int)>()
   for index, exception in exceptions {
     // The earlier exceptions are done. The inner loops add this one, a credit at a time.
     invariant every i, each in editions { is_negotiated(each, entered[i], exceptions[..index]) }
     invariant every each in exceptions[..index] { only_cuts_by_name(each, entered, covers) }
+    invariant are_noted(kept_under, entered, exceptions[..index])
 
     number = index + 1
     var matched = Set<Text>()
     for at, edit edition in editions {
       invariant only_cuts_by_name(exception, entered[..at], covers)
+      invariant are_noted(kept_under, entered, exceptions[..index])
+      invariant are_noted(kept_under, entered[..at], [exception])
       invariant every i in 0..at { is_negotiated(editions[i], entered[i], exceptions[..number]) }
       invariant every i in at..editions.size {
         is_negotiated(editions[i], entered[i], exceptions[..index])
@@ -62,6 +71,14 @@ pub fn apply(
       if exception.editions is some(listed) and not listed.has(edition.name) { continue }
       for place, edit credit in edition.credits {
         invariant edition.credits.size == entered[at].credits.size
+        invariant are_noted(kept_under, entered, exceptions[..index])
+        invariant are_noted(kept_under, entered[..at], [exception])
+        invariant every j in 0..place {
+          if keeps_under(exception, edition.name, entered[at].credits[j]) {
+            kept_under.has((at, j))
+          }
+        }
+
         invariant every j in 0..place {
           has_terms(edition.credits[j], entered[at].credits[j], edition.name, exceptions[..number])
             and not (names(exception, entered[at].credits[j])
@@ -78,6 +95,11 @@ pub fn apply(
         }
 
         grant(exception, number, edit credit)
+        if exception.above_cap == false { _ = kept_under.add((at, place)) }
+        if credit.above_cap and kept_under.has((at, place)) {
+          fail ExceptionProblem { number, reason: :contradiction(credit.track, credit.writer) }
+        }
+
         _ = matched.add(edition.name)
       }
     }
@@ -114,9 +136,7 @@ spec fn has_terms(credit: Credit, was: Credit, edition: Name, exceptions: [Excep
     and credit.above_cap
       == (was.above_cap
         or any each in exceptions { is_for(each, edition, was) and each.above_cap == true })
-    and (every each in exceptions {
-      if is_for(each, edition, was) and each.above_cap == false { not credit.above_cap }
-    })
+    and not (credit.above_cap and any each in exceptions { keeps_under(each, edition, was) })
     and (credit.deal == was.deal
       or any each in exceptions { is_for(each, edition, was) and sets_rate(each) })
     and every each in exceptions {
@@ -128,6 +148,19 @@ spec fn is_for(exception: Exception, edition: Name, credit: Credit) -> Bool {
   (if exception.editions is some(listed) { listed.has(edition) } else { true })
     and (exception.track else credit.track) == credit.track
     and (exception.writer else credit.writer) == credit.writer
+}
+
+spec fn keeps_under(exception: Exception, edition: Name, credit: Credit) -> Bool {
+  is_for(exception, edition, credit) and exception.above_cap == false
+}
+
+// Whether `places` has each share that one of these exceptions keeps under the cap.
+spec fn are_noted(places: Set<(Int, Int)>, editions: [Edition], exceptions: [Exception]) -> Bool {
+  every i, edition in editions {
+    every j, credit in edition.credits {
+      if any each in exceptions { keeps_under(each, edition.name, credit) } { places.has((i, j)) }
+    }
+  }
 }
 
 spec fn sets_rate(exception: Exception) -> Bool {
