@@ -1004,3 +1004,21 @@ test "an above_cap that's false on another edition, or left out, contradicts not
     )
   })
 }
+
+test "a null rate_date, cap_percent or cap_songs isn't taken as left out" {
+  with_sample(() => {
+    expect_every_command_refuses(changed(`"2025-03-14"`, "null"), `"contract.rate_date": is null`)
+    expect_every_command_refuses(with_cap_percent("null"), `"contract.cap_percent": is null`)
+    expect_every_command_refuses(
+      changed(`"cap_songs": 2`, `"cap_songs": null`),
+      `"editions[2].cap_songs": is null`,
+    )
+  })
+}
+
+test "with rate_date left out, the rates aren't frozen" {
+  with_sample(() => {
+    expect summary_of(changed(`, "rate_date": "2025-03-14"`, "")).last()
+      == "Total 28,897.63 28,448.13 449.50 7,192.90"
+  })
+}
