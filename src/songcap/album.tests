@@ -79,6 +79,63 @@ test "an album file's bad values are refused by their path" {
   expect bad_path(`"cap_songs": 10`, `"cap_songs": 10, "cap_songs": 9`) == "contract.cap_songs"
 }
 
+// Returns a copy of `tree` for each value in it, with that one null, and the name of its field.
+fn with_each_null(tree: json.Tree, field: Str) -> List<(json.Tree, Text)> {
+  var copies: List<(json.Tree, Text)> = [(:null, field)]
+  if tree is :object(fields) {
+    for at, name in fields.names {
+      for (value, nulled) in with_each_null(fields.values[at], name) {
+        var changed = tree
+        _ = changed.put(name, value)
+        copies.push((changed, nulled))
+      }
+    }
+  }
+
+  if tree is :list(items) {
+    for at, item in items {
+      for (value, nulled) in with_each_null(item, field) {
+        copies.push((:list(items[..at] + [value] + items[at + 1..]), nulled))
+      }
+    }
+  }
+
+  copies
+}
+
+test "a null anywhere in an album that has every field is refused by its field's name" {
+  var entry = small_album()
+  entry.contract = Contract {
+    ..entry.contract,
+    cap_percent: 80,
+    rate_date: date("2020-01-01"),
+    reserve_quarters: 2,
+  }
+
+  entry.editions[1] = EditionEntry { ..entry.editions[1], reserve_percent: 25, paid_on_percent: 85 }
+  entry.exceptions = [
+    Exception { track: "Duet", writer: "Bo", editions: ["CD"], percent: 75, above_cap: false },
+    Exception { writer: "Cy", rate: 0.05, above_cap: true },
+  ]
+
+  file = json.encode(entry)
+  expect Album.from_json(file) == Album.new(entry)
+
+  var passed_over = List<Text>()
+  for (tree, field) in with_each_null(json.parse(file).root().tree(), "") {
+    message: Text? = {
+      _ = Album.from_json(tree.json())
+      none
+    } catch e {
+      "{e}"
+    }
+
+    if not (message is some(text) and text.contains(field)) { passed_over.push(field) }
+  }
+
+  expect passed_over == []
+}
+
 test "an exception has to say whom it's for, and give one rate" {
   exception =
     each(`{"percent": 75}`, `{"track": "A"}`, `{"track": "A", "percent": 75, "rate": 0.1}`)
