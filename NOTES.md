@@ -37,7 +37,7 @@
 - If several editions have more returned than shipped, the refusal names the first in the album, and
   its earliest such quarter.
 - A contract's `reserve_percent` above 0 needs `reserve_quarters` and `--quarter`, even if every
-  edition replaces it with 0. A null `reserve_percent` or `reserve_quarters` is refused.
+  edition replaces it with 0.
 - A row of 0 copies is a sales row, so its quarter is in the history. A quarter whose only event is
   that a wholly cancelled reserve falls due isn't.
 - Each share and the cap are rounded to the cent before they're compared. So on an album that sits
@@ -54,8 +54,7 @@
 - A contract's `paid_on_percent` is checked even if every edition replaces it.
 - A negotiated rate for the artist's share can still be squeezed, unless it's also `above_cap`.
 - An exception is refused if it matches no share, or none on an edition that it names, or if it gives
-  a share a second rate. So is one with `"editions": []` or a null: a field that doesn't apply is
-  left out.
+  a share a second rate. So is one with `"editions": []`, or whose only term is a false `above_cap`.
 - Names match exactly, including case. Two publishers, writers, tracks or editions are refused if
   their names differ only in spacing, in invisible characters or in how an accent is encoded. Spacing
   includes a space that one has and the other lacks, as in "Last Stop" and "LastStop".

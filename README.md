@@ -61,7 +61,8 @@ rate table.
 
 ## What the clerk enters
 **The album** is a JSON file like [sample/album.json](sample/album.json). Money is in dollars. Rates
-have up to six decimal places, and percents up to four.
+have up to six decimal places, and percents up to four. A null is refused anywhere in it, so leave out
+an optional field that doesn't apply.
 
 | Field | What it holds |
 |-|-|
@@ -90,7 +91,7 @@ dropped accent, as in "EDITIONS" beside "Éditions", or another kind of hyphen o
 - `controlled_percent`, `cap_percent`, `reserve_percent` and an exception's `percent` must be 0, or
   above 1.
 - `controlled_percent` and `reserve_percent` must be at most 100.
-- `paid_on_percent` must be above 1 and at most 100, and can't be null.
+- `paid_on_percent` must be above 1 and at most 100.
 - A rate table's `per_song` and `per_minute` must be below 1.
 
 Other unlikely figures are used as written, such as a `cap_percent` of 750, a writer's share of 0.5

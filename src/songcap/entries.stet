@@ -44,6 +44,9 @@ pub data Contract {
   paid_on_percent: Percentage = 100,
 }
 
+// A null may be a term that's still to be filled in, so it isn't taken as left out.
+pub Contract is Json { null_is_none = false }
+
 // `controlled` has no default, since a wrong guess would cut an outside writer's pay.
 pub data Writer { name: Name, publisher: Name, controlled: Bool }
 
@@ -61,6 +64,8 @@ pub data EditionEntry {
   // Replaces the contract's too, and a null is refused in the same way.
   paid_on_percent: Percentage?? = none,
 }
+
+pub EditionEntry is Json { null_is_none = false }
 
 pub type EditionNames = List<Name>
   where it.size > 0, "can't be empty: leave it out to mean every edition"
