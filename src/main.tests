@@ -27,21 +27,54 @@ fn refused(message: Str) -> CommandResult {
   CommandResult { exit_code: 1, stderr: "songcap: {message}\n" }
 }
 
-// Returns the sample's album with one piece of its text replaced.
-fn changed(before: Str, after: Str) -> Text {
-  expect album_json.count(before) == 1
-  album_json.replace(before, after)
+// Returns an album, which is the sample's by default, with one piece of its text replaced.
+fn changed(before: Str, after: Str, album: Str = album_json) -> Text {
+  expect album.count(before) == 1
+  album.replace(before, after)
+}
+
+// Returns an album, which is the sample's by default, with a further field in its contract.
+fn with_term(field: Str, value: Str, album: Str = album_json) -> Text {
+  with_field_after(`"cap_songs": 5`, field, value, album)
+}
+
+// The same, with the field on the Single.
+fn with_singles_term(field: Str, value: Str, album: Str = album_json) -> Text {
+  with_field_after(`"cap_songs": 2`, field, value, album)
+}
+
+fn with_field_after(last: Str, field: Str, value: Str, album: Str) -> Text {
+  changed(last, "{last}, \"{field}\": {value}", album)
 }
 
 fn with_third_exception(exception: Str) -> Text {
   changed(`"above_cap": true}`, `"above_cap": true}, ` + exception)
 }
 
-fn expect_every_command_refuses(album_text: Str, message: Str) {
+// The reports that run without --quarter, and those that run with it.
+const plain_reports: List<Text> = ["summary", "statements", "covers"]
+
+const quarterly_reports: List<Text> = ["summary", "statements", "covers", "history"]
+
+// Returns every way to ask for a report, with this quarter and without one.
+fn every_command(quarter: Str = "2025-Q4") -> List<Text> {
+  plain_reports + quarterly_reports.map(name => "{name} --quarter {quarter}")
+}
+
+fn expect_refused(commands: [Text], files: Str, message: Str) {
+  for command in commands { expect run_command("{command} {files}") == refused(message) }
+}
+
+// Expects every command to refuse this album, beside the sample's sales.
+fn expect_album_refused(album_text: Str, message: Str) {
   write_file("bad.json", album_text)
-  for command in ["summary", "statements", "covers"] {
-    expect run_command("{command} bad.json sales.csv") == refused("bad.json: {message}")
-  }
+  expect_refused(every_command(), "bad.json sales.csv", "bad.json: {message}")
+}
+
+// Expects every command to refuse these sales, beside the sample's album.
+fn expect_sales_refused(sales: Str, message: Str) {
+  write_file("bad.csv", sales)
+  expect_refused(every_command(), "album.json bad.csv", "bad.csv: {message}")
 }
 
 // Expects an album to be accepted, and returns its summary's lines without their padding.
@@ -58,7 +91,7 @@ fn lines_of(command: Str) -> List<Text> {
 }
 
 // Returns the last cell, which is what's paid, of each line that has this text.
-fn paid_on(lines: [Text], text: Str) -> List<Text> {
+fn amounts_paid(lines: [Text], text: Str) -> List<Text> {
   lines.filter(line => line.contains(text)).map(line => "{line.cut_last(' ').1 else line}")
 }
 
@@ -186,7 +219,7 @@ test "editions that each fit are only refused by a report whose total doesn't" {
 test "an outside co-writer isn't cut by an exception that only names the track" {
   with_sample(() => {
     for terms in [`"percent": 87.5`, `"rate": 0.2`, `"percent": 99.9999, "above_cap": true`] {
-      expect_every_command_refuses(
+      expect_album_refused(
         with_third_exception(`{"track": "Exact Fare", ` + terms + `}`),
         `exception 3 needs a "writer": it could cut the pay of "Teo Marsh" on "Exact Fare"`,
       )
@@ -196,7 +229,7 @@ test "an outside co-writer isn't cut by an exception that only names the track" 
 
 test "a cover's writer isn't cut by an exception that only names an edition" {
   with_sample(() => {
-    expect_every_command_refuses(
+    expect_album_refused(
       with_third_exception(`{"editions": ["Single"], "percent": 50}`),
       `exception 3 needs a "writer": it could cut the pay of "Ida Sorrel" on "Paper Moonlight"`,
     )
@@ -208,18 +241,22 @@ test "an exception that names a writer changes only that writer's rate" {
     for_mara = summary_of(
       with_third_exception(`{"track": "Exact Fare", "writer": "Mara Quill", "percent": 87.5}`)
     )
-    expect paid_on(for_mara, "Teo Marsh") == ["2,032.00", "419.20", "524.00"]  // 2,975.20 in all
+
+    // 2,975.20 in all
+    expect amounts_paid(for_mara, "Teo Marsh") == ["2,032.00", "419.20", "524.00"]
     expect for_mara.last() == "Total 28,777.63 28,178.13 599.50 7,762.75"
 
     for_teo = summary_of(with_third_exception(`{"writer": "Teo Marsh", "percent": 87.5}`))
-    expect paid_on(for_teo, "Teo Marsh") == ["1,778.00", "366.80", "458.50"]  // 2,603.30 in all
+
+    // 2,603.30 in all
+    expect amounts_paid(for_teo, "Teo Marsh") == ["1,778.00", "366.80", "458.50"]
   })
 }
 
 test "an exception needs no writer if it names a cover, or can't lower an outside share" {
   with_sample(() => {
     halved = summary_of(with_third_exception(`{"track": "Winter Waltz", "percent": 50}`))
-    expect paid_on(halved, "Winter Waltz") == ["378.00", "378.00"]
+    expect amounts_paid(halved, "Winter Waltz") == ["378.00", "378.00"]
 
     freed = with_third_exception(`{"editions": ["Single"], "percent": 100, "above_cap": true}`)
     expect summary_of(freed).has("Single 635.00 635.00 0.00 0.00")
@@ -234,24 +271,20 @@ fn with_controlled_percent(figure: Str) -> Text {
   changed(`"controlled_percent": 75`, `"controlled_percent": ` + figure)
 }
 
-fn with_cap_percent(figure: Str) -> Text {
-  changed(`"cap_songs": 5`, `"cap_songs": 5, "cap_percent": ` + figure)
-}
-
 test "a percent in the wrong unit is refused" {
   with_sample(() => {
     for figure in ["0.75", "1", "100.0001", "750"] {
-      expect_every_command_refuses(
+      expect_album_refused(
         with_controlled_percent(figure),
         "the contract's controlled_percent must be 0, or above 1 and at most 100: write 75 for 75%",
       )
     }
 
-    expect_every_command_refuses(
-      with_cap_percent("0.75"),
+    expect_album_refused(
+      with_term("cap_percent", "0.75"),
       "the contract's cap_percent must be 0 or above 1: write 75 for 75%",
     )
-    expect_every_command_refuses(
+    expect_album_refused(
       changed(`"percent": 75`, `"percent": 0.75`),
       "exception 1's percent must be 0 or above 1: write 75 for 75%",
     )
@@ -262,13 +295,13 @@ test "a statutory rate in cents is refused" {
   with_sample(() => {
     advice = "must be below 1, in dollars: write 0.131 for 13.1 cents"
     for figure in ["1", "13.1"] {
-      expect_every_command_refuses(
+      expect_album_refused(
         changed("0.131", figure),
         "in the rate table from 2026-01-01, per_song {advice}",
       )
     }
 
-    expect_every_command_refuses(
+    expect_album_refused(
       changed("0.0252", "2.52"),
       "in the rate table from 2026-01-01, per_minute {advice}",
     )
@@ -279,11 +312,11 @@ test "other unlikely figures are used as written" {
   with_sample(() => {
     _ = summary_of(with_controlled_percent("1.0001"))
     _ = summary_of(with_controlled_percent("100"))
-    _ = summary_of(with_cap_percent("105"))
+    _ = summary_of(with_term("cap_percent", "105"))
     _ = summary_of(changed("0.131", "0.999999"))
 
     long_track = summary_of(with_third_exception(`{"track": "Winter Waltz", "rate": 1.1}`))
-    expect paid_on(long_track, "Winter Waltz") == ["5,500.00", "5,500.00"]
+    expect amounts_paid(long_track, "Winter Waltz") == ["5,500.00", "5,500.00"]
     expect summary_of(with_controlled_percent("0")).last()
       == "Total 21,348.30 317.50 21,030.80 0.00"
   })
@@ -292,7 +325,7 @@ test "other unlikely figures are used as written" {
 test "a track that's on no edition is refused, but an edition with no sales counts" {
   with_sample(() => {
     left_off = changed(`, "Winter Waltz"`, "")
-    expect_every_command_refuses(left_off, `the track "Winter Waltz" isn't on any edition`)
+    expect_album_refused(left_off, `the track "Winter Waltz" isn't on any edition`)
 
     single = `["Last Stop", "Paper Moonlight"]}`
     unsold = left_off.replace(single, single + `, {"name": "Tape", "tracks": ["Winter Waltz"]}`)
@@ -307,13 +340,13 @@ fn with_idas_publisher(name: Str) -> Text {
 test "a capital letter doesn't split a publisher in two" {
   with_sample(() => {
     for name in ["Harbor music", "HARBOR  MUSIC"] {
-      expect_every_command_refuses(
+      expect_album_refused(
         with_idas_publisher(name),
         "the publisher \"Harbor Music\" is also spelled \"{name}\", with other capitals",
       )
     }
 
-    expect_every_command_refuses(
+    expect_album_refused(
       with_idas_publisher("Éditions Oak").replace("Old Oak Publishing", "éditions Oak"),
       `the publisher "Éditions Oak" is also spelled "éditions Oak", with other capitals`,
     )
@@ -341,50 +374,40 @@ test "--publisher given twice is a wrong command line" {
   })
 }
 
-// Returns the sample's album with these fields added to the contract, and this reserve_percent on
-// the Single.
-fn with_reserves(
-  terms: Str = `"reserve_percent": 25, "reserve_quarters": 2`,
-  single: Str = "0",
-) -> Text {
-  changed(`"cap_songs": 5`, `"cap_songs": 5, ` + terms)
-    .replace(`"cap_songs": 2`, `"cap_songs": 2, "reserve_percent": ` + single)
-}
-
 test "a reserve that's outside its limits is refused by its field's name" {
   with_sample(() => {
     limits = "reserve_percent must be 0, or above 1 and at most 100: write 75 for 75%"
     for figure in ["0.25", "1", "100.0001"] {
-      expect_every_command_refuses(
-        with_reserves(`"reserve_quarters": 2, "reserve_percent": ` + figure),
+      expect_album_refused(
+        changed(`"reserve_percent": 25`, `"reserve_percent": ` + figure, reserves_json),
         "the contract's {limits}",
       )
     }
 
     for figure in ["0.25", "1", "100.0001", "null"] {
-      expect_every_command_refuses(
-        with_reserves(single: figure),
+      expect_album_refused(
+        changed(`"reserve_percent": 0`, `"reserve_percent": ` + figure, reserves_json),
         "on the edition \"Single\", {limits}",
       )
     }
 
     for figure in ["0", "13", "null"] {
-      expect_every_command_refuses(
-        with_reserves(`"reserve_percent": 25, "reserve_quarters": ` + figure),
+      expect_album_refused(
+        changed(`"reserve_quarters": 2`, `"reserve_quarters": ` + figure, reserves_json),
         "the contract's reserve_quarters must be a whole number from 1 to 12",
       )
     }
 
-    expect_every_command_refuses(
-      with_reserves(`"reserve_percent": 25`),
+    expect_album_refused(
+      changed(`, "reserve_quarters": 2`, "", reserves_json),
       "the contract needs reserve_quarters, since a reserve_percent is above 0",
     )
-    expect_every_command_refuses(
-      with_reserves(`"reserve_quarters": 2.5`),
+    expect_album_refused(
+      with_term("reserve_quarters", "2.5"),
       `"contract.reserve_quarters": must be a whole number`,
     )
-    expect_every_command_refuses(
-      with_reserves(`"reserve_percent": null`),
+    expect_album_refused(
+      with_term("reserve_percent", "null"),
       `"contract.reserve_percent": is null`,
     )
   })
@@ -392,17 +415,15 @@ test "a reserve that's outside its limits is refused by its field's name" {
 
 test "without a quarter, a reserve is refused, and one of 0 changes nothing" {
   with_sample(() => {
-    write_file("zero.json", with_reserves(`"reserve_percent": 0, "reserve_quarters": 2`))
+    write_file("zero.json", changed(`"reserve_percent": 25`, `"reserve_percent": 0`, reserves_json))
     expect run_command("summary zero.json sales.csv") == CommandResult { stdout: expected_summary }
 
-    message = "a reserve_percent above 0 needs a quarter: give one with --quarter"
-    expect_every_command_refuses(with_reserves(), message)
+    message = "reserves.json: a reserve_percent above 0 needs a quarter: give one with --quarter"
+    expect_refused(plain_reports, "reserves.json sales.csv", message)
     write_file("sales.csv", sales_csv + "CD,2026-06-30,-4000\n")
-    expect_every_command_refuses(with_reserves(), message)
+    expect_refused(plain_reports, "reserves.json sales.csv", message)
   })
 }
-
-const quarterly_reports: List<Text> = ["summary", "statements", "covers", "history"]
 
 fn quarterly(report: Str, quarter: Str) -> Text {
   "{report} reserves.json returns.csv --quarter {quarter}"
@@ -434,7 +455,7 @@ test "released copies are paid under the table that they shipped under" {
       "Deluxe LP: no payable copies",
       "Single: no payable copies",
     ]
-    expect paid_on(lines, "Ida Sorrel") == ["762.00", "294.75"]
+    expect amounts_paid(lines, "Ida Sorrel") == ["762.00", "294.75"]
     expect lines.last() == "Total 3,929.06 3,929.06 0.00 815.70"
   })
 }
@@ -477,7 +498,7 @@ test "a quarter with nothing payable has no statements, and totals of nothing" {
 
 test "a rate table may start in the middle of a quarter" {
   with_sample(() => {
-    one_quarter = with_reserves(`"reserve_percent": 25, "reserve_quarters": 1`)
+    one_quarter = changed(`"reserve_quarters": 2`, `"reserve_quarters": 1`, reserves_json)
     write_file("reserves.json", one_quarter.replace("2026-01-01", "2026-02-01"))
     write_file(
       "returns.csv",
@@ -541,10 +562,8 @@ test "more returned than shipped is refused from that quarter on, and an unknown
 
 test "every copy may be held for twelve quarters" {
   with_sample(() => {
-    write_file(
-      "reserves.json",
-      with_reserves(`"reserve_percent": 100, "reserve_quarters": 12`, "100"),
-    )
+    all_held = with_singles_term("reserve_percent", "100", with_term("reserve_percent", "100"))
+    write_file("reserves.json", with_term("reserve_quarters", "12", all_held))
     expect lines_of(quarterly("summary", "2025-Q4")).last() == "Total 0.00 0.00 0.00 0.00"
     expect lines_of(quarterly("summary", "2028-Q4"))
       .has("CD: 24,000 copies under the rate table from 2025-01-01")
@@ -640,39 +659,39 @@ test "quarters that each fit are only refused by the history, whose total doesn'
   })
 }
 
-// Returns the sample's album with this paid_on_percent in the contract.
-fn contract_paid_on(figure: Str) -> Text {
-  changed(`"cap_songs": 5`, `"cap_songs": 5, "paid_on_percent": ` + figure)
-}
-
-fn single_paid_on(figure: Str) -> Text {
-  changed(`"cap_songs": 2`, `"cap_songs": 2, "paid_on_percent": ` + figure)
-}
-
 test "a paid_on_percent that's outside its limits is refused by its field's name" {
   with_sample(() => {
     limits = "paid_on_percent must be above 1 and at most 100: write 75 for 75%"
     for figure in ["0", "0.85", "1", "100.0001", "-85"] {
-      expect_every_command_refuses(contract_paid_on(figure), "the contract's {limits}")
-      expect_every_command_refuses(single_paid_on(figure), "on the edition \"Single\", {limits}")
+      expect_album_refused(with_term("paid_on_percent", figure), "the contract's {limits}")
+      expect_album_refused(
+        with_singles_term("paid_on_percent", figure),
+        "on the edition \"Single\", {limits}",
+      )
     }
 
-    expect_every_command_refuses(contract_paid_on("null"), `"contract.paid_on_percent": is null`)
-    expect_every_command_refuses(single_paid_on("null"), "on the edition \"Single\", {limits}")
+    expect_album_refused(
+      with_term("paid_on_percent", "null"),
+      `"contract.paid_on_percent": is null`,
+    )
+    expect_album_refused(
+      with_singles_term("paid_on_percent", "null"),
+      "on the edition \"Single\", {limits}",
+    )
 
     places = "must have at most 4 digits after the point"
-    expect_every_command_refuses(
-      contract_paid_on("85.00001"),
+    expect_album_refused(
+      with_term("paid_on_percent", "85.00001"),
       "\"contract.paid_on_percent\": {places}",
     )
-    expect_every_command_refuses(
-      single_paid_on("85.00001"),
+    expect_album_refused(
+      with_singles_term("paid_on_percent", "85.00001"),
       "\"editions[2].paid_on_percent\": {places}",
     )
 
     for figure in ["1.0001", "100"] {
-      _ = summary_of(contract_paid_on(figure))
-      _ = summary_of(single_paid_on(figure))
+      _ = summary_of(with_term("paid_on_percent", figure))
+      _ = summary_of(with_singles_term("paid_on_percent", figure))
     }
   })
 }
@@ -764,7 +783,7 @@ fn demos_with_exceptions() -> Text {
 test "free goods apply to the artist's negotiated rates and shares above the cap" {
   with_sample(() => {
     lines = demo("summary", demos_with_exceptions(), demo_sales.replace("2025-11", "2026-02"))
-    expect paid_on(lines, " Mara Quill ") == ["809.63", "809.62", "850.00", "1,113.50"]
+    expect amounts_paid(lines, " Mara Quill ") == ["809.63", "809.62", "850.00", "1,113.50"]
     expect lines.has("The label bears 2,469.25, and the artist is charged 0.00.")
   })
 }
@@ -784,14 +803,14 @@ test "free goods change a history's money, but not its counts" {
 
     statement = demo("statements --quarter 2026-Q1", held, rows)
     expect statement.has("0 400 0 600 600 0 0")
-    expect paid_on(statement, " Mara Quill ") == ["32.39", "32.39", "32.38"]
+    expect amounts_paid(statement, " Mara Quill ") == ["32.39", "32.39", "32.38"]
   })
 }
 
 test "free goods leave outside publishers' statements as they were" {
   publisher = each("Harbor Music", "Old Oak Publishing")
   with_sample(() => {
-    write_file("free.json", contract_paid_on("85"))
+    write_file("free.json", with_term("paid_on_percent", "85"))
     expect lines_of("statements free.json sales.csv --publisher '{publisher}'")
       == lines_of("statements album.json sales.csv --publisher '{publisher}'")
   })
@@ -799,9 +818,8 @@ test "free goods leave outside publishers' statements as they were" {
 
 test "a paid_on_percent of 100 changes no byte of any report" {
   with_sample(() => {
-    write_file("whole.json", contract_paid_on("100"))
-    for report in ["summary", "statements", "covers"]
-        + quarterly_reports.map(name => "{name} --quarter 2026-Q1") {
+    write_file("whole.json", with_term("paid_on_percent", "100"))
+    for report in every_command("2026-Q1") {
       printed = run_command("{report} whole.json sales.csv")
       expect printed.exit_code == 0 and printed == run_command("{report} album.json sales.csv")
     }
@@ -825,21 +843,12 @@ test "the summary and the statements show the whole copies, and the percent that
 
 test "only what's figured on fewer than all the copies shows a percent of them" {
   with_sample(() => {
-    lines = summary_of(single_paid_on("87.5"))
+    lines = summary_of(with_singles_term("paid_on_percent", "87.5"))
     expect lines.filter(line => line.contains("of copies")) == [
       "The cap is 416.72, at 75% of 0.254 a copy, on 87.5% of copies, raised to 734.22 for the shares above it.",
       "Last Stop Mara Quill controlled, on 87.5% of copies 100% 75% of 0.127 208.36 0.00 208.36",
     ]
   })
-}
-
-// Expects each report to refuse these sales, with and without a quarter.
-fn expect_sales_refused(sales: Str, message: Str) {
-  write_file("bad.csv", sales)
-  for report in ["summary", "statements", "covers"]
-      + quarterly_reports.map(name => "{name} --quarter 2025-Q4") {
-    expect run_command("{report} album.json bad.csv") == refused("bad.csv: {message}")
-  }
 }
 
 test "an extra column in the sales is refused, since it could hide copies" {
@@ -879,7 +888,7 @@ test "the sales' three columns may be in any order, quoted or spaced, and have n
   })
 }
 
-fn with_publishers(teos: Str, idas: Str) -> Text {
+fn with_teos_and_idas_publishers(teos: Str, idas: Str) -> Text {
   with_idas_publisher(idas)
     .replace(`Marsh", "publisher": "Harbor Music`, `Marsh", "publisher": "` + teos)
 }
@@ -901,13 +910,13 @@ test "a missing or an extra space doesn't split a publisher in two" {
       ("Harbor Music", "Har bor Music"),
       ("J. R. Music", "J.R. Music"),
     ] {
-      expect_every_command_refuses(
-        with_publishers(teos, idas),
+      expect_album_refused(
+        with_teos_and_idas_publishers(teos, idas),
         "the publisher \"{teos}\" is spelled in two ways that look the same",
       )
     }
 
-    expect_every_command_refuses(
+    expect_album_refused(
       with_idas_publisher("harbormusic"),
       `the publisher "Harbor Music" is also spelled "harbormusic", with other capitals`,
     )
@@ -918,20 +927,20 @@ test "a missing space doesn't make another writer, track or edition, but other c
   with_sample(() => {
     problem = "is spelled in two ways that look the same"
     writer = `{"name": "IdaSorrel", "publisher": "Harbor Music", "controlled": false}, `
-    expect_every_command_refuses(
+    expect_album_refused(
       changed(`{"name": "Léon`, writer + `{"name": "Léon`),
       "the writer \"Ida Sorrel\" {problem}",
     )
 
     track = `{"title": "LastStop", "length": "3:41", `
       + `"shares": [{"writer": "Mara Quill", "percent": 100}]}, `
-    expect_every_command_refuses(
+    expect_album_refused(
       changed(`{"title": "Sodium`, track + `{"title": "Sodium`)
         .replace(`"CD", "tracks": [`, `"CD", "tracks": ["LastStop", `),
       "the track \"Last Stop\" {problem}",
     )
 
-    expect_every_command_refuses(with_edition("DeluxeLP"), "the edition \"Deluxe LP\" {problem}")
+    expect_album_refused(with_edition("DeluxeLP"), "the edition \"Deluxe LP\" {problem}")
     expect summary_of(with_edition("cd")).last() == sample_totals
   })
 }
@@ -944,8 +953,8 @@ test "a dotted or a dotless i doesn't split a publisher in two" {
     ("İzmir Music", "izmir MUSIC"),
   )
   with_sample(() => {
-    expect_every_command_refuses(
-      with_publishers(teos, idas),
+    expect_album_refused(
+      with_teos_and_idas_publishers(teos, idas),
       "the publisher \"{teos}\" is also spelled \"{idas}\", with other capitals",
     )
   })
@@ -959,7 +968,7 @@ test "another letter, accent, hyphen or apostrophe still makes a second publishe
     ("O'Neil", "O’Neil"),
   )
   with_sample(() => {
-    write_file("two.json", with_publishers(teos, idas))
+    write_file("two.json", with_teos_and_idas_publishers(teos, idas))
     expect lines_of("statements two.json sales.csv --quarter 2025-Q4").has("{teos} 2,032.00")
   })
 }
@@ -975,13 +984,10 @@ test "an above_cap of false isn't overruled by another exception's true" {
   with_sample(() => {
     problem = `contradicts an earlier one's above_cap for "Ida Sorrel" on`
     for both in ["{ida_above}, {idas_waltz_under}", "{idas_waltz_under}, {ida_above}"] {
-      expect_every_command_refuses(
-        with_third_exception(both),
-        "exception 4 {problem} \"Winter Waltz\"",
-      )
+      expect_album_refused(with_third_exception(both), "exception 4 {problem} \"Winter Waltz\"")
     }
 
-    expect_every_command_refuses(
+    expect_album_refused(
       with_third_exception(moonlight_under),
       "exception 3 {problem} \"Paper Moonlight\"",
     )
@@ -998,7 +1004,7 @@ test "an above_cap that's false on another edition, or left out, contradicts not
     expect summary_of(with_third_exception("{ida_above}, {left_out}")).last()
       == "Total 34,940.13 34,940.13 0.00 1,010.00"
 
-    expect_every_command_refuses(
+    expect_album_refused(
       with_third_exception(`{"track": "Last Stop", "above_cap": false}`),
       `"exceptions[2]": needs a percent, a rate or above_cap`,
     )
@@ -1007,9 +1013,9 @@ test "an above_cap that's false on another edition, or left out, contradicts not
 
 test "a null rate_date, cap_percent or cap_songs isn't taken as left out" {
   with_sample(() => {
-    expect_every_command_refuses(changed(`"2025-03-14"`, "null"), `"contract.rate_date": is null`)
-    expect_every_command_refuses(with_cap_percent("null"), `"contract.cap_percent": is null`)
-    expect_every_command_refuses(
+    expect_album_refused(changed(`"2025-03-14"`, "null"), `"contract.rate_date": is null`)
+    expect_album_refused(with_term("cap_percent", "null"), `"contract.cap_percent": is null`)
+    expect_album_refused(
       changed(`"cap_songs": 2`, `"cap_songs": null`),
       `"editions[2].cap_songs": is null`,
     )

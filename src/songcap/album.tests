@@ -223,11 +223,11 @@ test "a publisher's capitals may follow another language's rules" {
     ("Işık Müzik", "IŞIK MÜZİK"),
     ("Iris", "IRIS"),
   )
-  expect with_publishers(one, other)
+  expect refusal_of_publishers(one, other)
     == "the publisher \"{one}\" is also spelled \"{other}\", with other capitals"
 }
 
-fn with_publishers(one: Name, other: Name) -> Text {
+fn refusal_of_publishers(one: Name, other: Name) -> Text {
   refusal(entry => {
     entry.writers[0].publisher = one
     entry.writers[2].publisher = other
@@ -258,7 +258,9 @@ test "two publishers are told apart just by their letters, of which i, ı, I and
     for (c, d) in names.filter(each => each != (a, b)) {
       (one, other) = ("{a.text}{b.text}", "{c.text}{d.text}")
       are_two = a.counts_as != c.counts_as or b.counts_as != d.counts_as
-      if (with_publishers(one, other) == "accepted") != are_two { misjudged.push((one, other)) }
+      if (refusal_of_publishers(one, other) == "accepted") != are_two {
+        misjudged.push((one, other))
+      }
     }
   }
 
@@ -272,7 +274,7 @@ test "no publisher is accepted beside its own capitals or small letters, in any 
 
     name = "Iıiİ{char}"
     for other in [unicode.upper(name), unicode.lower(name)] {
-      expect with_publishers(name, other)
+      expect refusal_of_publishers(name, other)
         == "the publisher \"{name}\" is also spelled \"{other}\", with other capitals"
     }
   }
