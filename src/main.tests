@@ -1,9 +1,9 @@
 // These tests run the real main on a simulated machine that has the files in sample/.
 import server/scenarios { CommandResult, run_command, write_file }
 
-const album_json: Str = embed "../sample/album.json"
+pub const album_json: Str = embed "../sample/album.json"
 const sales_csv: Str = embed "../sample/sales.csv"
-const reserves_json: Str = embed "../sample/album_with_reserves.json"
+pub const reserves_json: Str = embed "../sample/album_with_reserves.json"
 const returns_csv: Str = embed "../sample/sales_with_returns.csv"
 const expected_summary: Str = embed "../test/expected/summary.txt"
 const expected_statements: Str = embed "../test/expected/statements.txt"
@@ -13,7 +13,7 @@ const expected_history: Str = embed "../test/expected/history_2027-Q2.txt"
 
 with scenarios
 
-fn with_sample(scene: fn()) {
+pub fn with_sample(scene: fn()) {
   files = [
     ("album.json", album_json),
     ("sales.csv", sales_csv),
@@ -23,23 +23,23 @@ fn with_sample(scene: fn()) {
   scenarios.run(main, autostart: false, files: files.map(x => (x.0, x.1.bytes)), scene)
 }
 
-fn refused(message: Str) -> CommandResult {
+pub fn refused(message: Str) -> CommandResult {
   CommandResult { exit_code: 1, stderr: "songcap: {message}\n" }
 }
 
 // Returns an album, which is the sample's by default, with one piece of its text replaced.
-fn changed(before: Str, after: Str, album: Str = album_json) -> Text {
+pub fn changed(before: Str, after: Str, album: Str = album_json) -> Text {
   expect album.count(before) == 1
   album.replace(before, after)
 }
 
 // Returns an album, which is the sample's by default, with a further field in its contract.
-fn with_term(field: Str, value: Str, album: Str = album_json) -> Text {
+pub fn with_term(field: Str, value: Str, album: Str = album_json) -> Text {
   with_field_after(`"cap_songs": 5`, field, value, album)
 }
 
 // The same, with the field on the Single.
-fn with_singles_term(field: Str, value: Str, album: Str = album_json) -> Text {
+pub fn with_singles_term(field: Str, value: Str, album: Str = album_json) -> Text {
   with_field_after(`"cap_songs": 2`, field, value, album)
 }
 
@@ -47,7 +47,7 @@ fn with_field_after(last: Str, field: Str, value: Str, album: Str) -> Text {
   changed(last, "{last}, \"{field}\": {value}", album)
 }
 
-fn with_third_exception(exception: Str) -> Text {
+pub fn with_third_exception(exception: Str) -> Text {
   changed(`"above_cap": true}`, `"above_cap": true}, ` + exception)
 }
 
@@ -66,7 +66,7 @@ fn expect_refused(commands: [Text], files: Str, message: Str) {
 }
 
 // Expects every command to refuse this album, beside the sample's sales.
-fn expect_album_refused(album_text: Str, message: Str) {
+pub fn expect_album_refused(album_text: Str, message: Str) {
   write_file("bad.json", album_text)
   expect_refused(every_command(), "bad.json sales.csv", "bad.json: {message}")
 }
@@ -78,20 +78,20 @@ fn expect_sales_refused(sales: Str, message: Str) {
 }
 
 // Expects an album to be accepted, and returns its summary's lines without their padding.
-fn summary_of(album_text: Str) -> List<Text> {
+pub fn summary_of(album_text: Str) -> List<Text> {
   write_file("changed.json", album_text)
   lines_of("summary changed.json sales.csv")
 }
 
 // Expects a command to succeed, and returns its lines without their padding.
-fn lines_of(command: Str) -> List<Text> {
+pub fn lines_of(command: Str) -> List<Text> {
   printed = run_command(command)
   expect printed.stderr == "" and printed.exit_code == 0
   printed.stdout.lines().map(line => line.words().list().join(" "))
 }
 
 // Returns the last cell, which is what's paid, of each line that has this text.
-fn amounts_paid(lines: [Text], text: Str) -> List<Text> {
+pub fn amounts_paid(lines: [Text], text: Str) -> List<Text> {
   lines.filter(line => line.contains(text)).map(line => "{line.cut_last(' ').1 else line}")
 }
 
@@ -190,16 +190,6 @@ test "an exception with an empty list of editions doesn't lower a writer's rate 
   })
 }
 
-test "a publisher's payments aren't split between two spellings that print the same" {
-  with_sample(() => {
-    pasted =
-      album_json.replace(`Sorrel", "publisher": "Harbor `, `Sorrel", "publisher": "Harbor\u00a0`)
-    write_file("bad.json", pasted)
-    expect run_command("statements bad.json sales.csv --publisher 'Harbor Music'")
-      == refused(`bad.json: the publisher "Harbor Music" is spelled in two ways that look the same`)
-  })
-}
-
 test "editions that each fit are only refused by a report whose total doesn't" {
   with_sample(() => {
     cd = "edition,date,copies\nCD,2026-01-31,100000000000000000\n"
@@ -267,61 +257,6 @@ test "an exception needs no writer if it names a cover, or can't lower an outsid
   })
 }
 
-fn with_controlled_percent(figure: Str) -> Text {
-  changed(`"controlled_percent": 75`, `"controlled_percent": ` + figure)
-}
-
-test "a percent in the wrong unit is refused" {
-  with_sample(() => {
-    for figure in ["0.75", "1", "100.0001", "750"] {
-      expect_album_refused(
-        with_controlled_percent(figure),
-        "the contract's controlled_percent must be 0, or above 1 and at most 100: write 75 for 75%",
-      )
-    }
-
-    expect_album_refused(
-      with_term("cap_percent", "0.75"),
-      "the contract's cap_percent must be 0 or above 1: write 75 for 75%",
-    )
-    expect_album_refused(
-      changed(`"percent": 75`, `"percent": 0.75`),
-      "exception 1's percent must be 0 or above 1: write 75 for 75%",
-    )
-  })
-}
-
-test "a statutory rate in cents is refused" {
-  with_sample(() => {
-    advice = "must be below 1, in dollars: write 0.131 for 13.1 cents"
-    for figure in ["1", "13.1"] {
-      expect_album_refused(
-        changed("0.131", figure),
-        "in the rate table from 2026-01-01, per_song {advice}",
-      )
-    }
-
-    expect_album_refused(
-      changed("0.0252", "2.52"),
-      "in the rate table from 2026-01-01, per_minute {advice}",
-    )
-  })
-}
-
-test "other unlikely figures are used as written" {
-  with_sample(() => {
-    _ = summary_of(with_controlled_percent("1.0001"))
-    _ = summary_of(with_controlled_percent("100"))
-    _ = summary_of(with_term("cap_percent", "105"))
-    _ = summary_of(changed("0.131", "0.999999"))
-
-    long_track = summary_of(with_third_exception(`{"track": "Winter Waltz", "rate": 1.1}`))
-    expect amounts_paid(long_track, "Winter Waltz") == ["5,500.00", "5,500.00"]
-    expect summary_of(with_controlled_percent("0")).last()
-      == "Total 21,348.30 317.50 21,030.80 0.00"
-  })
-}
-
 test "a track that's on no edition is refused, but an edition with no sales counts" {
   with_sample(() => {
     left_off = changed(`, "Winter Waltz"`, "")
@@ -333,37 +268,6 @@ test "a track that's on no edition is refused, but an edition with no sales coun
   })
 }
 
-fn with_idas_publisher(name: Str) -> Text {
-  changed(`Sorrel", "publisher": "Harbor Music`, `Sorrel", "publisher": "` + name)
-}
-
-test "a capital letter doesn't split a publisher in two" {
-  with_sample(() => {
-    for name in ["Harbor music", "HARBOR  MUSIC"] {
-      expect_album_refused(
-        with_idas_publisher(name),
-        "the publisher \"Harbor Music\" is also spelled \"{name}\", with other capitals",
-      )
-    }
-
-    expect_album_refused(
-      with_idas_publisher("Éditions Oak").replace("Old Oak Publishing", "éditions Oak"),
-      `the publisher "Éditions Oak" is also spelled "éditions Oak", with other capitals`,
-    )
-  })
-}
-
-test "any other spelling is another publisher, and --publisher matches exactly" {
-  with_sample(() => {
-    write_file("two.json", with_idas_publisher("Harbour Music"))
-    printed = run_command("statements two.json sales.csv --publisher 'Harbour Music'").stdout
-    expect printed.contains("Ida Sorrel") and not printed.contains("Teo Marsh")
-
-    expect run_command("statements album.json sales.csv --publisher 'Harbor music'")
-      == refused(`these sales have no statement for "Harbor music"`)
-  })
-}
-
 test "--publisher given twice is a wrong command line" {
   second = each(" 'Quill Songs'", " 'Harbor Music'", "='Quill Songs'")
   with_sample(() => {
@@ -371,45 +275,6 @@ test "--publisher given twice is a wrong command line" {
       run_command("statements album.json sales.csv --publisher 'Harbor Music' --publisher{second}")
     expect printed.exit_code == 2 and printed.stdout == ""
     expect printed.stderr.contains("--publisher was given twice")
-  })
-}
-
-test "a reserve that's outside its limits is refused by its field's name" {
-  with_sample(() => {
-    limits = "reserve_percent must be 0, or above 1 and at most 100: write 75 for 75%"
-    for figure in ["0.25", "1", "100.0001"] {
-      expect_album_refused(
-        changed(`"reserve_percent": 25`, `"reserve_percent": ` + figure, reserves_json),
-        "the contract's {limits}",
-      )
-    }
-
-    for figure in ["0.25", "1", "100.0001", "null"] {
-      expect_album_refused(
-        changed(`"reserve_percent": 0`, `"reserve_percent": ` + figure, reserves_json),
-        "on the edition \"Single\", {limits}",
-      )
-    }
-
-    for figure in ["0", "13", "null"] {
-      expect_album_refused(
-        changed(`"reserve_quarters": 2`, `"reserve_quarters": ` + figure, reserves_json),
-        "the contract's reserve_quarters must be a whole number from 1 to 12",
-      )
-    }
-
-    expect_album_refused(
-      changed(`, "reserve_quarters": 2`, "", reserves_json),
-      "the contract needs reserve_quarters, since a reserve_percent is above 0",
-    )
-    expect_album_refused(
-      with_term("reserve_quarters", "2.5"),
-      `"contract.reserve_quarters": must be a whole number`,
-    )
-    expect_album_refused(
-      with_term("reserve_percent", "null"),
-      `"contract.reserve_percent": is null`,
-    )
   })
 }
 
@@ -659,43 +524,6 @@ test "quarters that each fit are only refused by the history, whose total doesn'
   })
 }
 
-test "a paid_on_percent that's outside its limits is refused by its field's name" {
-  with_sample(() => {
-    limits = "paid_on_percent must be above 1 and at most 100: write 75 for 75%"
-    for figure in ["0", "0.85", "1", "100.0001", "-85"] {
-      expect_album_refused(with_term("paid_on_percent", figure), "the contract's {limits}")
-      expect_album_refused(
-        with_singles_term("paid_on_percent", figure),
-        "on the edition \"Single\", {limits}",
-      )
-    }
-
-    expect_album_refused(
-      with_term("paid_on_percent", "null"),
-      `"contract.paid_on_percent": is null`,
-    )
-    expect_album_refused(
-      with_singles_term("paid_on_percent", "null"),
-      "on the edition \"Single\", {limits}",
-    )
-
-    places = "must have at most 4 digits after the point"
-    expect_album_refused(
-      with_term("paid_on_percent", "85.00001"),
-      "\"contract.paid_on_percent\": {places}",
-    )
-    expect_album_refused(
-      with_singles_term("paid_on_percent", "85.00001"),
-      "\"editions[2].paid_on_percent\": {places}",
-    )
-
-    for figure in ["1.0001", "100"] {
-      _ = summary_of(with_term("paid_on_percent", figure))
-      _ = summary_of(with_singles_term("paid_on_percent", figure))
-    }
-  })
-}
-
 const home_demos = """
   \{"title": "Home Demos", "artist": "Mara Quill",
    "contract":
@@ -888,90 +716,7 @@ test "the sales' three columns may be in any order, quoted or spaced, and have n
   })
 }
 
-fn with_teos_and_idas_publishers(teos: Str, idas: Str) -> Text {
-  with_idas_publisher(idas)
-    .replace(`Marsh", "publisher": "Harbor Music`, `Marsh", "publisher": "` + teos)
-}
-
-// Returns the sample's album with a further edition, which has only Last Stop.
-fn with_edition(name: Str) -> Text {
-  changed(
-    `{"name": "Single"`,
-    `{"name": "` + name + `", "tracks": ["Last Stop"]}, {"name": "Single"`,
-  )
-}
-
-const sample_totals = "Total 28,777.63 28,178.13 599.50 7,172.50"
-
-test "a missing or an extra space doesn't split a publisher in two" {
-  with_sample(() => {
-    for (teos, idas) in [
-      ("Harbor Music", "HarborMusic"),
-      ("Harbor Music", "Har bor Music"),
-      ("J. R. Music", "J.R. Music"),
-    ] {
-      expect_album_refused(
-        with_teos_and_idas_publishers(teos, idas),
-        "the publisher \"{teos}\" is spelled in two ways that look the same",
-      )
-    }
-
-    expect_album_refused(
-      with_idas_publisher("harbormusic"),
-      `the publisher "Harbor Music" is also spelled "harbormusic", with other capitals`,
-    )
-  })
-}
-
-test "a missing space doesn't make another writer, track or edition, but other capitals do" {
-  with_sample(() => {
-    problem = "is spelled in two ways that look the same"
-    writer = `{"name": "IdaSorrel", "publisher": "Harbor Music", "controlled": false}, `
-    expect_album_refused(
-      changed(`{"name": "Léon`, writer + `{"name": "Léon`),
-      "the writer \"Ida Sorrel\" {problem}",
-    )
-
-    track = `{"title": "LastStop", "length": "3:41", `
-      + `"shares": [{"writer": "Mara Quill", "percent": 100}]}, `
-    expect_album_refused(
-      changed(`{"title": "Sodium`, track + `{"title": "Sodium`)
-        .replace(`"CD", "tracks": [`, `"CD", "tracks": ["LastStop", `),
-      "the track \"Last Stop\" {problem}",
-    )
-
-    expect_album_refused(with_edition("DeluxeLP"), "the edition \"Deluxe LP\" {problem}")
-    expect summary_of(with_edition("cd")).last() == sample_totals
-  })
-}
-
-test "a dotted or a dotless i doesn't split a publisher in two" {
-  (teos, idas) = each(
-    ("Yıldız Music", "YILDIZ MUSIC"),
-    ("Yıldız Music", "YILDIZ MUSİC"),
-    ("Yıldız Music", "Yildiz Music"),
-    ("İzmir Music", "izmir MUSIC"),
-  )
-  with_sample(() => {
-    expect_album_refused(
-      with_teos_and_idas_publishers(teos, idas),
-      "the publisher \"{teos}\" is also spelled \"{idas}\", with other capitals",
-    )
-  })
-}
-
-test "another letter, accent, hyphen or apostrophe still makes a second publisher" {
-  (teos, idas) = each(
-    ("Yıldız Music", "Yaldız Music"),
-    ("Éditions Rive", "EDITIONS RIVE"),
-    ("Hi-Fi Music", "Hi\u{2011}Fi Music"),
-    ("O'Neil", "O’Neil"),
-  )
-  with_sample(() => {
-    write_file("two.json", with_teos_and_idas_publishers(teos, idas))
-    expect lines_of("statements two.json sales.csv --quarter 2025-Q4").has("{teos} 2,032.00")
-  })
-}
+pub const sample_totals = "Total 28,777.63 28,178.13 599.50 7,172.50"
 
 const ida_above = `{"writer": "Ida Sorrel", "above_cap": true}`
 
@@ -1007,17 +752,6 @@ test "an above_cap that's false on another edition, or left out, contradicts not
     expect_album_refused(
       with_third_exception(`{"track": "Last Stop", "above_cap": false}`),
       `"exceptions[2]": needs a percent, a rate or above_cap`,
-    )
-  })
-}
-
-test "a null rate_date, cap_percent or cap_songs isn't taken as left out" {
-  with_sample(() => {
-    expect_album_refused(changed(`"2025-03-14"`, "null"), `"contract.rate_date": is null`)
-    expect_album_refused(with_term("cap_percent", "null"), `"contract.cap_percent": is null`)
-    expect_album_refused(
-      changed(`"cap_songs": 2`, `"cap_songs": null`),
-      `"editions[2].cap_songs": is null`,
     )
   })
 }
