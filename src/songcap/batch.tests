@@ -1,13 +1,12 @@
 import ./entries { AlbumEntry, Exception }
-import ./samples { date, small_album }
+import ./samples { batch_of, date, small_album }
 
 // Settles 1,000 copies of the sample's CD under its second table, after a change to its entries.
 // The statutory rate is then $0.20 a song, or $0.04 a minute.
 fn settled(change: fn(edit AlbumEntry)) -> Batch {
   var entry = small_album()
   change(edit entry)
-  album = Album.new(entry)
-  Batch.settle(album, album.editions[0], album.rate_tables[1], 1000)
+  batch_of(entry, edition: 0, rate_table: 1)
 }
 
 // These are Ann's on "Own", Ann's and Bo's on "Duet", and Cy's on "Cover".
@@ -76,8 +75,7 @@ fn huge_loss(exceptions: [Exception]) -> Amount {
   var entry = small_album()
   entry.contract.cap_songs = 0
   entry.exceptions = copy exceptions
-  album = Album.new(entry)
-  Batch.settle(album, album.editions[0], album.rate_tables[0], 500_000_000_000).artist_loss()
+  batch_of(entry, edition: 0, rate_table: 0, copies: 500_000_000_000).artist_loss()
 }
 
 test "a batch is refused if the artist's loss can't be held" {

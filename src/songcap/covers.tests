@@ -1,15 +1,13 @@
-import ./album { Album }
 import ./entries { AlbumEntry, Exception }
 import ./money { TooLarge }
-import ./samples { small_album, two_huge_periods }
+import ./samples { batch_of, small_album, two_huge_periods }
 
 // Settles 1,000 copies of the sample's Deluxe under its first table. Ann is due 112.50 and Bo 50
 // for their duet, "Cover" takes 100 and "Epic" 160, and each song of the cap is worth 75.
 fn deluxe(take entry: AlbumEntry, cap_songs: Int) -> Batch {
   entry.editions[0].tracks.push("Epic")  // So any track can be left off the Deluxe.
   entry.editions[1].cap_songs = cap_songs
-  album = Album.new(entry)
-  Batch.settle(album, album.editions[1], album.rate_tables[0], 1000)
+  batch_of(entry, edition: 1, rate_table: 0)
 }
 
 fn figures(cap_songs: Int) -> List<Text> {

@@ -2,16 +2,15 @@ import json
 import ./album { Album }
 import ./batch { Batch }
 import ./money { Amount }
-import ./samples { date, small_album }
+import ./samples { batch_of, date, small_album }
 
 // Settles 1,000 copies of an edition of the sample, with its contract frozen at the first table,
 // where the statutory rate is $0.10, and its sales under the second, where that's $0.20.
-fn settled(exceptions: [Exception], edition: Size = 0) -> Batch {
+fn negotiated(exceptions: [Exception], edition: Size = 0) -> Batch {
   var entry = small_album()
   entry.contract.rate_date = date("2020-01-01")
   entry.exceptions = copy exceptions
-  album = Album.new(entry)
-  Batch.settle(album, album.editions[edition], album.rate_tables[1], 1000)
+  batch_of(entry, edition, rate_table: 1)
 }
 
 // These are Ann's on "Own", Ann's and Bo's on "Duet", Cy's on "Cover" and, on the Deluxe, Bo's on
@@ -19,61 +18,61 @@ fn settled(exceptions: [Exception], edition: Size = 0) -> Batch {
 fn Batch.dues(self) -> List<Amount> { @payments.map(payment => payment.due) }
 
 fn refusal(exceptions: [Exception]) -> Text {
-  _ = settled(exceptions) catch ExceptionProblem(problem) { return problem.text() }
+  _ = negotiated(exceptions) catch ExceptionProblem(problem) { return problem.text() }
   "accepted"
 }
 
 test "an outside writer's agreed rate is paid in full, and leaves the artist more room" {
-  expect settled([]).dues() == [75, 37.50, 100, 200]
-  batch = settled([Exception { track: "Cover", percent: 40 }])
+  expect negotiated([]).dues() == [75, 37.50, 100, 200]
+  batch = negotiated([Exception { track: "Cover", percent: 40 }])
   expect batch.payments.map(payment => payment.paid) == [30, 15, 100, 80]
 }
 
 test "a percent is of the sale's full statutory rate, and the cap still applies to the artist" {
-  batch = settled([Exception { track: "Own", percent: 100 }])
+  batch = negotiated([Exception { track: "Own", percent: 100 }])
   expect batch.payments[0].due == 280 and batch.payments[0].paid == 0
 }
 
 test "a fixed rate is for the whole song, and may be for one writer on one edition" {
   exceptions = [Exception { writer: "Bo", editions: ["Deluxe"], rate: 0.05 }]
-  expect settled(exceptions, edition: 0).dues() == [75, 37.50, 100, 200]
-  expect settled(exceptions, edition: 1).dues() == [75, 37.50, 25, 200, 50]
+  expect negotiated(exceptions, edition: 0).dues() == [75, 37.50, 100, 200]
+  expect negotiated(exceptions, edition: 1).dues() == [75, 37.50, 25, 200, 50]
 }
 
 test "an exception that names no editions applies on all of them" {
   exceptions = [Exception { track: "Cover", percent: 40 }]
-  expect settled(exceptions, edition: 0).dues() == [75, 37.50, 100, 80]
-  expect settled(exceptions, edition: 1).dues() == [75, 37.50, 100, 80, 320]
+  expect negotiated(exceptions, edition: 0).dues() == [75, 37.50, 100, 80]
+  expect negotiated(exceptions, edition: 1).dues() == [75, 37.50, 100, 80, 320]
 }
 
 test "an exception for a track, a writer and an edition leaves every other share alone" {
   for_ann = [Exception { track: "Duet", writer: "Ann", editions: ["Deluxe"], rate: 0.05 }]
-  expect settled(for_ann, edition: 0).dues() == [75, 37.50, 100, 200]
-  expect settled(for_ann, edition: 1).dues() == [75, 25, 100, 200, 320]
+  expect negotiated(for_ann, edition: 0).dues() == [75, 37.50, 100, 200]
+  expect negotiated(for_ann, edition: 1).dues() == [75, 25, 100, 200, 320]
 }
 
 test "a share can have a rate from one exception and be above the cap by another" {
   rate = Exception { writer: "Cy", rate: 0.05 }
   above = Exception { track: "Cover", above_cap: true }
-  batch = settled([rate, above])
+  batch = negotiated([rate, above])
   expect batch.dues() == [75, 37.50, 100, 50] and batch.cap == 275
-  expect settled([above, rate]) == batch
+  expect negotiated([above, rate]) == batch
 }
 
 test "a cover above the cap is paid by the label, and takes none of the artist's room" {
-  batch = settled([Exception { track: "Cover", above_cap: true }])
+  batch = negotiated([Exception { track: "Cover", above_cap: true }])
   expect batch.payments.map(payment => payment.paid) == [75, 37.50, 100, 200]
   expect batch.contract_cap == 225 and batch.cap == 425 and batch.label_cost == 412.50
 }
 
 test "the artist's share above the cap is paid in full, even while they're charged" {
-  batch = settled([Exception { track: "Own", above_cap: true }])
+  batch = negotiated([Exception { track: "Own", above_cap: true }])
   expect batch.payments.map(payment => payment.paid) == [75, 0, 100, 200]
   expect batch.label_cost == 300 and batch.artist_charge == 75
 }
 
 test "a whole edition can be freed from the contract's rate and cap" {
-  batch = settled([Exception { editions: ["CD"], percent: 100, above_cap: true }])
+  batch = negotiated([Exception { editions: ["CD"], percent: 100, above_cap: true }])
   expect batch.payments.map(payment => payment.paid) == [280, 100, 100, 200]
   expect batch.label_cost == 680 and batch.artist_loss() == 0
 }

@@ -1,4 +1,5 @@
-fn date(text: Str) -> time.Date { time.Date.read(text) else panic("that's a date") }
+import ./samples { date }
+
 fn length(text: Str) -> Length { Length.read(text) else panic("that's a length") }
 
 fn table_from(day: Str) -> RateTable {

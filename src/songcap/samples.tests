@@ -5,7 +5,7 @@ import ./album { Album }
 import ./batch { Batch }
 import ./entries { AlbumEntry, Contract, EditionEntry, Share, Track, Writer }
 import ./quarters { Quarter }
-import ./rates { Length, RateTable }
+import ./rates { Count, Length, RateTable }
 
 pub fn date(text: Str) -> time.Date { time.Date.read(text) else panic("that's a date") }
 pub fn quarter(text: Str) -> Quarter { Quarter.read(text) else panic("that's a quarter") }
@@ -44,14 +44,24 @@ fn track(title: Str, seconds: Int, shares: [Share]) -> Track {
   Track { title, length: Length { seconds }, shares: copy shares }
 }
 
+// Settles copies of one edition under one rate table, which are each given by their position.
+pub fn batch_of(entry: AlbumEntry, edition: Size, rate_table: Size, copies: Count = 1000) -> Batch {
+  album = Album.new(entry)
+  Batch.settle(album, album.editions[edition], album.rate_tables[rate_table], copies)
+}
+
 // Returns the batches of two periods. Each one's amounts fit in 64 bits, but what "Cover" earns in
 // both together doesn't.
 pub fn two_huge_periods() -> List<Batch> {
   var entry = small_album()
   entry.editions[0].tracks = ["Cover"]
   entry.contract.cap_songs = 0
-  album = Album.new(entry)
-  album.rate_tables.map(
-    rates => Batch.settle(album, album.editions[0], rates, 400_000_000_000_000_000)
+  [0, 1].map(
+    rate_table => batch_of(
+      entry,
+      edition: 0,
+      rate_table: rate_table,
+      copies: 400_000_000_000_000_000,
+    )
   )
 }
