@@ -116,6 +116,18 @@ test "a true and a false above_cap are refused just if they meet, whatever comes
     }
 }
 
+test "of an exception's faults, the one on the earliest share is reported, and there its rate first" {
+  earlier = [
+    Exception { track: "Own", above_cap: true },
+    Exception { track: "Duet", writer: "Ann", percent: 80, above_cap: true },
+  ]
+  under = Exception { writer: "Ann", percent: 90, above_cap: false }
+  expect refusal(earlier + [under])
+    == `exception 3 contradicts an earlier one's above_cap for "Ann" on "Own"`
+  expect refusal(earlier + [Exception { ..under, track: "Duet" }])
+    == `exception 3 gives "Ann" a second rate on "Duet"`
+}
+
 test "an exception needs its own writer, whatever the others name" {
   other = each(
     Exception { writer: "Bo", above_cap: true },

@@ -38,6 +38,12 @@ test "a sale that can't be priced is refused" {
   expect settled("CD,2021-01-01,{Int.max_value()}\n".repeat(2)) fails TooLarge {}
 }
 
+test "a count that's too large is refused at its row, before any later row's fault" {
+  too_many = "CD,2021-01-01,{Int.max_value()}\n".repeat(2)
+  expect settled(too_many + "LP,2021-01-01,1\n") fails TooLarge {}
+  expect settled("LP,2021-01-01,1\n" + too_many) fails SaleProblem.unknown_edition("LP")
+}
+
 test "the sales' columns are found by name, and one that's missing or repeated is refused" {
   expect sales_from_csv("copies,date,edition\n3,2021-01-01,CD\n")
     == [Sale { edition: "CD", date: date("2021-01-01"), copies: 3 }]

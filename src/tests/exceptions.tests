@@ -1,8 +1,8 @@
 // Whose pay a negotiated exception may change, and when it's refused.
 import server/scenarios { run_command, write_file }
 import ../main {
-  album_json, amounts_paid, expect_album_refused, refused, sample_totals, summary_of, with_sample,
-  with_third_exception,
+  album_json, amounts_paid, expect_album_refused, lines_of, refused, sample_totals, summary_of,
+  with_sample, with_third_exception,
 }
 
 with scenarios
@@ -64,6 +64,19 @@ test "an exception needs no writer if it names a cover, or can't lower an outsid
     _ = summary_of(with_third_exception(`{"track": "Last Stop", "percent": 50}`))
     _ = summary_of(with_third_exception(`{"track": "Exact Fare", "percent": 100}`))
     _ = summary_of(with_third_exception(`{"track": "Exact Fare", "above_cap": true}`))
+  })
+}
+
+test "a song in the public domain costs nothing, and is still listed as a cover" {
+  with_sample(() => {
+    write_file("album.json", with_third_exception(`{"track": "Winter Waltz", "rate": 0}`))
+    expect lines_of("summary album.json sales.csv").last()
+      == "Total 28,178.13 28,178.13 0.00 6,260.00"
+
+    covers = lines_of("covers album.json sales.csv")
+    all_editions = covers.find_where(line => line.starts_with("All editions"))
+      else panic("the report has that section")
+    expect covers[all_editions..].has("Winter Waltz 0.00 0.00 0.00")
   })
 }
 

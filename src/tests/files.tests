@@ -2,7 +2,7 @@
 import server/scenarios { run_command, write_file }
 import ../main {
   album_json, changed, expect_album_refused, expect_sales_refused, lines_of, refused, sales_csv,
-  summary_of, with_sample,
+  summary_of, with_sample, with_singles_term, with_term,
 }
 
 with scenarios
@@ -47,6 +47,33 @@ test "a track that's on no edition is refused, but an edition with no sales coun
   })
 }
 
+test "of several slips in an album, each is reported once those before it are mended" {
+  with_sample(() => {
+    var album = changed(`Sorrel", "publisher": "Harbor Music`, `Sorrel", "publisher": "HarborMusic`)
+    expect_album_refused(
+      album,
+      `the publisher "Harbor Music" is spelled in two ways that look the same`,
+    )
+
+    // Each further slip hides those above it.
+    advice = "write 75 for 75%"
+    album = with_term("paid_on_percent", "0.85", album)
+    expect_album_refused(
+      album,
+      "the contract's paid_on_percent must be above 1 and at most 100: {advice}",
+    )
+
+    album = with_singles_term("reserve_percent", "null", album)
+    expect_album_refused(
+      album,
+      "on the edition \"Single\", reserve_percent must be 0, or above 1 and at most 100: {advice}",
+    )
+
+    album = with_term("cap_percent", "0.75", album)
+    expect_album_refused(album, "the contract's cap_percent must be 0 or above 1: {advice}")
+  })
+}
+
 test "the sales' three columns may be in any order, quoted or spaced, and have no rows" {
   sold = "Total 11,906.25 11,906.25 0.00 2,405.00"
   (sales, totals) = each(
@@ -82,4 +109,13 @@ test "an extra column in the sales is refused, since it could hide copies" {
       "there's an extra column {column}: the sales have just edition, date and copies",
     )
   })
+}
+
+test "of two bad rows the first is reported, and a row's edition comes before its date" {
+  (rows, message) = each(
+    ("CD,2024-12-31,5\nTape,2025-11-30,5\n", "no rate table is in force on 2024-12-31"),
+    ("Tape,2025-11-30,5\nCD,2024-12-31,5\n", `the album has no edition "Tape"`),
+    ("Tape,2024-12-31,5\n", `the album has no edition "Tape"`),
+  )
+  with_sample(() => expect_sales_refused(sales_csv + rows, message))
 }

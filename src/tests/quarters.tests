@@ -166,6 +166,19 @@ test "returning all of an edition takes back no pay, and changes no other editio
   })
 }
 
+test "a late return restates the quarter that it's dated in, and no earlier one" {
+  (day, totals) = each(
+    ("2025-12-31", "Total 13,414.38 13,414.38 0.00 2,597.40"),
+    ("2026-01-01", "Total 14,843.13 14,843.13 0.00 2,886.00"),
+  )
+  with_sample(() => {
+    write_file("returns.csv", returns_csv + "CD,{day},-4000\n")
+    expect lines_of(quarterly("summary", "2025-Q4")).last() == totals
+    expect lines_of(quarterly("summary", "2026-Q1")).last()
+      == "Total 6,879.00 6,429.38 449.62 2,493.39"
+  })
+}
+
 test "more returned than shipped is refused from that quarter on, and an unknown edition in any" {
   with_sample(() => {
     before = every_report_for("2025-Q4")
@@ -183,6 +196,21 @@ test "more returned than shipped is refused from that quarter on, and an unknown
     for name in quarterly_reports {
       expect run_command(quarterly(name, "2025-Q4"))
         == refused(`returns.csv: the album has no edition "Tape"`)
+    }
+  })
+}
+
+test "of two editions with too many returns so far, the first in the album is named" {
+  (asked, edition, short) =
+    each(("2026-Q2", "Single", "2026-Q1"), ("2026-Q4", "Deluxe LP", "2026-Q3"))
+  with_sample(() => {
+    write_file(
+      "returns.csv",
+      returns_csv + "Single,2026-03-31,-2501\nDeluxe LP,2026-09-30,-10001\n",
+    )
+    message = "more copies of \"{edition}\" were returned than shipped by the end of {short}"
+    for name in quarterly_reports {
+      expect run_command(quarterly(name, asked)) == refused("returns.csv: {message}")
     }
   })
 }

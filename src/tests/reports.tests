@@ -28,6 +28,27 @@ test "with rate_date left out, the rates aren't frozen" {
   })
 }
 
+test "a rate_date that's later than every sale still sets the cap and the artist's rate" {
+  with_sample(() => {
+    expect summary_of(changed("2025-03-14", "2026-06-01")).last()
+      == "Total 29,505.13 29,055.63 449.50 6,904.90"
+  })
+}
+
+test "on an edition that sits exactly at its cap, rounding costs the later song a cent" {
+  with_sample(() => {
+    tape = `{"name": "Tape", "cap_songs": 2, "tracks": ["Last Stop", "Sodium Light"]}, `
+    write_file("sales.csv", "edition,date,copies\nTape,2025-12-31,2500\n")
+    lines = summary_of(changed(`{"name": "Single"`, tape + `{"name": "Single"`))
+    expect lines.has("The cap is 476.25, at 75% of 0.254 a copy.")
+    expect lines.filter(line => line.contains(" controlled ")) == [
+      "Last Stop Mara Quill controlled 100% 75% of 0.127 238.13 0.00 238.13",
+      "Sodium Light Mara Quill controlled 100% 75% of 0.127 238.13 0.01 238.12",
+    ]
+    expect lines.last() == "Total 476.25 476.25 0.00 0.01"
+  })
+}
+
 test "the sample's statements" {
   with_sample(() => {
     expect run_command("statements album.json sales.csv")
