@@ -1,4 +1,6 @@
 // An album whose entries have been checked against each other.
+part album/names
+
 import json
 import time
 import ./cap { Standing }
@@ -162,15 +164,7 @@ pub fn Album.new(entry: AlbumEntry) -> Album {
   refuse_bad_paid_on(entry)
 
   refuse_repeats("the rate table from", entry.rate_tables.map(each => "{each.from}"))
-  refuse_repeats("the writer", entry.writers.map(writer => writer.name))
-  refuse_repeats("the track", entry.tracks.map(track => track.title))
-  refuse_repeats("the edition", entry.editions.map(edition => edition.name))
-
-  refuse_lookalikes("the publisher", entry.writers.map(writer => writer.publisher))
-  refuse_lookalikes("the writer", entry.writers.map(writer => writer.name))
-  refuse_lookalikes("the track", entry.tracks.map(track => track.title))
-  refuse_lookalikes("the edition", entry.editions.map(edition => edition.name))
-  refuse_other_capitals(entry.writers.map(writer => writer.publisher))
+  refuse_clashing_names(entry)
 
   var writers = Map<Text, Writer>(), credits_by_track = Map<Text, List<Credit>>()
   for writer in entry.writers {
@@ -502,34 +496,5 @@ fn refuse_bad_paid_on(entry: AlbumEntry) {
 fn refuse_unless_paid_on(field: Str, given: Percentage?) {
   if not (given is some(percent) and 1 < percent <= 100) {
     fail AlbumProblem.not_a_percent(field, "above 1 and at most 100")
-  }
-}
-
-fn refuse_repeats(what: Str, names: [Text]) {
-  claim succeeds == names.all_distinct(name => name)
-
-  var seen = Set<Text>()
-  for name in names {
-    if not seen.add(name) { fail AlbumProblem.repeated(what, name) }
-  }
-}
-
-// Names are matched exactly, so one that's spelled in two ways would be taken for two. A publisher
-// would then have two statements, and the clerk couldn't see why.
-fn refuse_lookalikes(what: Str, names: [Text]) {
-  var spellings = Map<Text, Text>()
-  for name in names {
-    first = spellings.get_or_insert(entries.appearance(name), name)
-    if first != name { fail AlbumProblem.lookalike(what, first) }
-  }
-}
-
-// A publisher is the one name that isn't checked against a list, so a slip in its capitals would go
-// unnoticed.
-fn refuse_other_capitals(publishers: [Text]) {
-  var spellings = Map<Text, Text>()
-  for name in publishers {
-    first = spellings.get_or_insert(entries.without_case(name), name)
-    if first != name { fail AlbumProblem.other_capitals(first, name) }
   }
 }

@@ -101,32 +101,6 @@ fn is_name(text: Str) -> Bool {
     and not chars.any(char => char.is_unsafe_to_print())
 }
 
-fn is_visible(char: Char) -> Bool {
+internal fn is_visible(char: Char) -> Bool {
   not char.is_space() and not unicode.is_default_ignorable(char)
-}
-
-// What a reader sees of a name: no spaces or invisible characters, and each accent encoded one way.
-pub fn appearance(name: Str) -> Text {
-  var visible = ""
-  for char in name.chars {
-    if is_visible(char) { visible.push_char(char) }
-  }
-
-  unicode.nfc(visible)
-}
-
-// Returns the same text for names whose appearances differ only in upper or lower case. In Turkish,
-// the capital of i is İ, and I is the capital of ı. A name may mix languages, so all four count as
-// one letter.
-pub fn without_case(name: Str) -> Text {
-  // With its accents taken apart, İ is an i and then this mark.
-  dot_above = '\u{307}'
-
-  var key = "", is_on_i = false
-  for char in unicode.nfd(unicode.name_key(appearance(name))).replace("ı", "i").chars {
-    if unicode.category(char) is not :nonspacing_mark { is_on_i = char == 'i' }
-    if not (is_on_i and char == dot_above) { key.push_char(char) }
-  }
-
-  key
 }
