@@ -1,5 +1,5 @@
-// An album whose entries have been checked against each other.
-part album/names
+// Builds an album from entries that have been checked against each other.
+part album/limits, album/names
 
 import json
 import time
@@ -247,45 +247,11 @@ spec fn is_cover(entry: AlbumEntry, title: Text) -> Bool {
   every credit in entered_for(entry, title) { credit.standing == :outside }
 }
 
-// No percent could be a fraction of 1, no statutory rate could be in cents, and the contract's rate
-// for the artist is at most 100%.
-spec fn has_right_units(entry: AlbumEntry) -> Bool {
-  contract = entry.contract
-  (contract.controlled_percent == 0 or 1 < contract.controlled_percent <= 100)
-    and (if contract.cap_percent is some(percent) { percent == 0 or percent > 1 } else { true })
-    and (every each in entry.rate_tables { each.per_song < 1 and each.per_minute < 1 })
-    and every each in entry.exceptions {
-      if each.percent is some(percent) { percent == 0 or percent > 1 }
-    }
-}
-
-spec fn has_valid_reserves(entry: AlbumEntry) -> Bool {
-  contract = entry.contract
-  (contract.reserve_quarters is none
-      or (contract.reserve_quarters is some(some(quarters)) and 1 <= quarters <= 12))
-    and can_hold(contract, contract.reserve_percent)
-    and every listed in entry.editions {
-      listed.reserve_percent is none
-        or (listed.reserve_percent is some(some(percent)) and can_hold(contract, percent))
-    }
-}
-
-spec fn can_hold(contract: Contract, percent: Percentage) -> Bool {
-  percent == 0 or (1 < percent <= 100 and contract.reserve_quarters is not none)
-}
-
 // An edition holds its own percent, or else the contract's, for the contract's number of quarters.
 spec fn is_reserve_of(reserve: ReserveTerms?, listed: EditionEntry, contract: Contract) -> Bool {
   percent = if listed.reserve_percent is some(some(own)) { own } else { contract.reserve_percent }
   terms = reserve else return percent == 0
   terms.percent == percent and contract.reserve_quarters == some(some(terms.quarters))
-}
-
-spec fn has_valid_paid_on(entry: AlbumEntry) -> Bool {
-  1 < entry.contract.paid_on_percent <= 100 and every listed in entry.editions {
-    listed.paid_on_percent is none
-      or (listed.paid_on_percent is some(some(percent)) and 1 < percent <= 100)
-  }
 }
 
 // An edition is paid on its own percent, or else on the contract's.
@@ -424,77 +390,4 @@ fn covers_among(credits_by_track: Map<Text, List<Credit>>) -> Set<Text> {
   }
 
   covers
-}
-
-// These limits aren't in the fields' types, where a caller who builds the records from such a
-// figure would get a panic in place of a refusal.
-fn refuse_wrong_units(entry: AlbumEntry) {
-  claim succeeds == has_right_units(entry)
-
-  contract = entry.contract
-  if looks_like_a_fraction(contract.controlled_percent) or contract.controlled_percent > 100 {
-    fail AlbumProblem.not_a_percent(
-      "the contract's controlled_percent",
-      "0, or above 1 and at most 100",
-    )
-  }
-
-  if looks_like_a_fraction(contract.cap_percent) {
-    fail AlbumProblem.not_a_percent("the contract's cap_percent", "0 or above 1")
-  }
-
-  for index, exception in entry.exceptions {
-    if looks_like_a_fraction(exception.percent) {
-      fail AlbumProblem.not_a_percent("exception {index + 1}'s percent", "0 or above 1")
-    }
-  }
-
-  for each in entry.rate_tables {
-    if each.per_song >= 1 { fail AlbumProblem.not_dollars("per_song", each.from) }
-    if each.per_minute >= 1 { fail AlbumProblem.not_dollars("per_minute", each.from) }
-  }
-}
-
-fn looks_like_a_fraction(percent: Percent?) -> Bool { percent is some(given) and 0 < given <= 1 }
-
-fn refuse_bad_reserves(entry: AlbumEntry) {
-  claim succeeds == has_valid_reserves(entry)
-
-  contract = entry.contract
-  if contract.reserve_quarters is some(given) and given is not some(1..=12) {
-    fail AlbumProblem.bad_reserve_quarters
-  }
-
-  refuse_bad_reserve("the contract's reserve_percent", contract.reserve_percent, contract)
-  for listed in entry.editions {
-    if listed.reserve_percent is some(given) {
-      refuse_bad_reserve("on the edition \"{listed.name}\", reserve_percent", given, contract)
-    }
-  }
-}
-
-fn refuse_bad_reserve(field: Str, given: Percentage?, contract: Contract) {
-  if given == 0 { return }
-  if not (given is some(percent) and 1 < percent <= 100) {
-    fail AlbumProblem.not_a_percent(field, "0, or above 1 and at most 100")
-  }
-
-  if contract.reserve_quarters is none { fail AlbumProblem.no_reserve_quarters }
-}
-
-fn refuse_bad_paid_on(entry: AlbumEntry) {
-  claim succeeds == has_valid_paid_on(entry)
-
-  refuse_unless_paid_on("the contract's paid_on_percent", entry.contract.paid_on_percent)
-  for listed in entry.editions {
-    if listed.paid_on_percent is some(given) {
-      refuse_unless_paid_on("on the edition \"{listed.name}\", paid_on_percent", given)
-    }
-  }
-}
-
-fn refuse_unless_paid_on(field: Str, given: Percentage?) {
-  if not (given is some(percent) and 1 < percent <= 100) {
-    fail AlbumProblem.not_a_percent(field, "above 1 and at most 100")
-  }
 }
