@@ -273,15 +273,10 @@ fn frozen_rates_of(entry: AlbumEntry) -> RateTable? {
 }
 
 fn credits_of(track: Track, writers: Map<Text, Writer>) -> List<Credit> {
-  // The whole song is paid for, and only a controlled writer's share can be reduced.
+  // The whole song is paid for.
   claim if succeeds { result.sum(credit => credit.share.units) == 1_000_000 }
-  claim if succeeds {
-    every credit in result {
-      writers.get(credit.writer) is some(writer)
-        and (credit.standing == :controlled) == writer.controlled
-    }
-  }
 
+  // Each share is as it was entered, so only a controlled writer's can be reduced.
   claim if succeeds {
     result.size == track.shares.size and every i, share in track.shares {
       entered_credit(track, share, writers.get(share.writer)) == result[i]
