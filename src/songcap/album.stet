@@ -4,7 +4,9 @@ part album/limits, album/names
 import json
 import time
 import ./cap { Standing }
-import ./entries { AlbumEntry, Contract, EditionEntry, Exception, Name, Share, Track, Writer }
+import ./entries {
+  AlbumEntry, Contract, EditionEntry, Exception, Name, Share, Track, Writer, figure_in, written_in,
+}
 import ./exceptions { Deal }
 import ./rates { Count, Length, PaidOnPercent, Percent, Percentage, RateTable, SharePercent }
 
@@ -249,14 +251,14 @@ spec fn is_cover(entry: AlbumEntry, title: Text) -> Bool {
 
 // An edition holds its own percent, or else the contract's, for the contract's number of quarters.
 spec fn is_reserve_of(reserve: ReserveTerms?, listed: EditionEntry, contract: Contract) -> Bool {
-  percent = if listed.reserve_percent is some(some(own)) { own } else { contract.reserve_percent }
+  percent = written_in(listed.reserve_percent) else contract.reserve_percent
   terms = reserve else return percent == 0
-  terms.percent == percent and contract.reserve_quarters == some(some(terms.quarters))
+  terms.percent == percent and written_in(contract.reserve_quarters) == terms.quarters
 }
 
 // An edition is paid on its own percent, or else on the contract's.
 spec fn is_paid_on_of(percent: Percentage, listed: EditionEntry, contract: Contract) -> Bool {
-  listed.paid_on_percent == some(some(percent))
+  written_in(listed.paid_on_percent) == percent
     or (listed.paid_on_percent is none and percent == contract.paid_on_percent)
 }
 
@@ -349,15 +351,15 @@ fn reserve_of(listed: EditionEntry, entry: AlbumEntry) -> ReserveTerms? {
   proved require has_valid_reserves(entry) and entry.editions.has(listed)
 
   contract = entry.contract
-  some(some(quarters)) = contract.reserve_quarters else return none
-  percent = if listed.reserve_percent is some(some(own)) { own } else { contract.reserve_percent }
+  quarters = try figure_in(contract.reserve_quarters)
+  percent = figure_in(listed.reserve_percent) else contract.reserve_percent
   if percent > 0 { ReserveTerms { percent, quarters } } else { none }
 }
 
 fn paid_on_of(listed: EditionEntry, entry: AlbumEntry) -> PaidOnPercent {
   proved require has_valid_paid_on(entry) and entry.editions.has(listed)
 
-  if listed.paid_on_percent is some(some(own)) { own } else { entry.contract.paid_on_percent }
+  figure_in(listed.paid_on_percent) else entry.contract.paid_on_percent
 }
 
 fn refuse_unlisted(tracks: [Track], editions: [EditionEntry]) {

@@ -9,6 +9,20 @@ import ./rates { Count, Length, Percent, Percentage, Rate, RateTable, SharePerce
 pub type Name = Text
   where is_name(it), "can't be empty, begin or end with a space, or have control characters"
 
+// An optional field whose null gets past the JSON reader, as `some(none)`. That isn't needed to
+// refuse a null, since `null_is_none = false` does so with "is null". It only lets
+// album/limits.stet refuse it instead, with the message that gives the field's limits. Other code
+// reads one by `figure_in`.
+pub type Nullable<T> = T??
+
+// Returns the field's figure, or none if it's left out or null.
+internal fn figure_in<T: Plain>(field: Nullable<T>) -> T? { field else none }
+
+// The same for claims, which don't share the code's.
+internal spec fn written_in<T: Exact>(field: Nullable<T>) -> T? {
+  if field is some(some(figure)) { figure } else { none }
+}
+
 pub data AlbumEntry {
   title: Name,
   artist: Name,
@@ -37,8 +51,8 @@ pub data Contract {
   pays_long_songs: Bool = false,
   // The percent of each quarter's shipped copies that's held in reserve against returns.
   reserve_percent: Percentage = 0,
-  // How many quarters they're held for. A null is `some(none)`, so that it can be refused.
-  reserve_quarters: Int?? = none,
+  // How many quarters they're held for.
+  reserve_quarters: Nullable<Int> = none,
   // The percent of the copies on which the cap and the artist's shares are figured. The rest are
   // free goods.
   paid_on_percent: Percentage = 100,
@@ -53,18 +67,16 @@ pub data Writer { name: Name, publisher: Name, controlled: Bool }
 pub data Track { title: Name, length: Length, shares: List<Share> }
 pub data Share { writer: Name, percent: SharePercent }
 
-// `tracks` are titles. `cap_songs` replaces the contract's, as for a deluxe edition or a single.
+// `tracks` are titles. Each optional field replaces the contract's, as for a single or a download.
 pub data EditionEntry {
   name: Name,
   tracks: List<Name>,
   cap_songs: Count? = none,
-  // Replaces the contract's, as for downloads. A null is `some(none)`, and is refused, since it
-  // could mean either no reserve or the contract's.
-  reserve_percent: Percentage?? = none,
-  // Replaces the contract's too, and a null is refused in the same way.
-  paid_on_percent: Percentage?? = none,
+  reserve_percent: Nullable<Percentage> = none,
+  paid_on_percent: Nullable<Percentage> = none,
 }
 
+// A null could mean either none at all or the contract's.
 pub EditionEntry is Json { null_is_none = false }
 
 pub type EditionNames = List<Name>

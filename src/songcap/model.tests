@@ -5,7 +5,7 @@ import time
 import ./album { Album }
 import ./batch { Batch }
 import ./covers
-import ./entries { AlbumEntry, EditionEntry, Exception, Share, Track, Writer }
+import ./entries { AlbumEntry, EditionEntry, Exception, Nullable, Share, Track, Writer }
 import ./exceptions { ExceptionProblem }
 import ./history { History, Outlay }
 import ./ledger { Account, Ledger, Sale, SaleProblem }
@@ -18,6 +18,9 @@ import ./statements
 
 // 100 percent, in a percentage's units.
 const whole = 1_000_000
+
+// The model's own reading of these fields. No generated album has a null.
+fn filled_in<T: Plain>(field: Nullable<T>) -> T? { try field }
 
 // One writer's share on one edition, with the exceptions that name it.
 data Stake { track: Track, share: Share, writer: Writer, exceptions: List<Exception> }
@@ -138,8 +141,7 @@ fn lot_of(entry: AlbumEntry, edition: EditionEntry, rates: RateTable, copies: In
   agreed = if contract.rate_date is some(day) { rates_on(entry, day) } else { rates }
   cap_rate = agreed.per_song.units * (contract.cap_percent else contract.controlled_percent).units
 
-  var paid_on = contract.paid_on_percent
-  if edition.paid_on_percent is some(some(percent)) { paid_on = percent }
+  paid_on = filled_in(edition.paid_on_percent) else contract.paid_on_percent
   after_free_goods = copies * paid_on.units
   cap = nearest_cent(
     cap_rate * (edition.cap_songs else contract.cap_songs),
@@ -291,8 +293,8 @@ data Period { quarter: Quarter, has_rows: Bool, counts: Counts, lots: List<Lot> 
 // Follows each copy of an edition. It stops short of a quarter that ends with more returned than
 // shipped.
 fn periods_of(entry: AlbumEntry, edition: EditionEntry, rows: [Movement]) -> List<Period> {
-  var percent = entry.contract.reserve_percent
-  if edition.reserve_percent is some(some(own)) { percent = own }
+  percent = filled_in(edition.reserve_percent) else entry.contract.reserve_percent
+  quarters_held = filled_in(entry.contract.reserve_quarters)
 
   var periods = List<Period>(), unpaid = List<Disc>(), carried = 0, net = 0
   for quarter in sketches.history_quarters() {
@@ -313,7 +315,7 @@ fn periods_of(entry: AlbumEntry, edition: EditionEntry, rows: [Movement]) -> Lis
       carried -= 1
     }
 
-    released = unpaid.filter(disc => entry.contract.reserve_quarters == some(some(disc.age)))
+    released = unpaid.filter(disc => disc.age == quarters_held)
     fresh = unpaid.filter(disc => disc.age == 0)
     unpaid.retain(disc => not released.has(disc) and not fresh.has(disc))
 

@@ -13,7 +13,7 @@ fn PercentLimits.allow(self, percent: Percentage) -> Bool {
   if percent == 0 { @allows_zero } else { percent > 1 and (percent <= 100 or @allows_over_100) }
 }
 
-// `given` is none if the field is null.
+// `given` is none if a `Nullable` field is null, which is outside any limits.
 fn refuse_outside(limits: PercentLimits, field: Str, given: Percentage?) {
   if not (given is some(percent) and limits.allow(percent)) {
     fail AlbumProblem.not_a_percent(field, limits.words)
@@ -91,11 +91,11 @@ spec fn has_right_units(entry: AlbumEntry) -> Bool {
 spec fn has_valid_reserves(entry: AlbumEntry) -> Bool {
   contract = entry.contract
   (contract.reserve_quarters is none
-      or (contract.reserve_quarters is some(some(quarters)) and 1 <= quarters <= 12))
+      or (written_in(contract.reserve_quarters) is some(quarters) and 1 <= quarters <= 12))
     and can_hold(contract, contract.reserve_percent)
     and every listed in entry.editions {
       listed.reserve_percent is none
-        or (listed.reserve_percent is some(some(percent)) and can_hold(contract, percent))
+        or (written_in(listed.reserve_percent) is some(percent) and can_hold(contract, percent))
     }
 }
 
@@ -106,6 +106,6 @@ spec fn can_hold(contract: Contract, percent: Percentage) -> Bool {
 spec fn has_valid_paid_on(entry: AlbumEntry) -> Bool {
   1 < entry.contract.paid_on_percent <= 100 and every listed in entry.editions {
     listed.paid_on_percent is none
-      or (listed.paid_on_percent is some(some(percent)) and 1 < percent <= 100)
+      or (written_in(listed.paid_on_percent) is some(percent) and 1 < percent <= 100)
   }
 }
