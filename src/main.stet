@@ -10,7 +10,7 @@ import io
 import system
 import ./songcap/album { Album }
 import ./songcap/history { History }
-import ./songcap/ledger { Ledger, NeedsQuarter, SaleProblem }
+import ./songcap/ledger { Ledger, NeedsQuarter }
 import ./songcap/money { TooLarge }
 import ./songcap/movements
 import ./songcap/quarters { Quarter }
@@ -19,6 +19,7 @@ import ./songcap/reports/cover_costs
 import ./songcap/reports/layout
 import ./songcap/reports/publishers
 import ./songcap/reports/summary
+import ./songcap/sales { SaleProblem }
 import ./songcap/statements
 
 // Fits an album's songwriting royalties under the cap in the artist's contract. ALBUM is a JSON

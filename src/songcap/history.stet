@@ -4,9 +4,10 @@ import ./batch { Batch }
 import ./entries { Name }
 import ./ledger { Account, Ledger }
 import ./money { Amount }
-import ./movements { Movement, Timeline }
+import ./movements { Timeline }
 import ./quarters { Quarter }
 import ./reserves { Closing, Counts }
+import ./sales { Movement }
 
 pub type History {
   pub readonly title: Name,

@@ -1,20 +1,16 @@
-// Settles an album's sales, edition by edition.
+// Settles an album's sales, edition by edition: either all at once, or one quarter of them.
 part lemmas/ledger
 
-import csv
 import time
 import ./album { Album, Edition }
 import ./batch { Batch }
 import ./entries { Name }
 import ./money { TooLarge }
-import ./movements { Movement, Timeline }
+import ./movements { Timeline }
 import ./quarters { Quarter }
 import ./rates { Count, RateTable }
 import ./reserves { Closing, Counts }
-
-// Net copies of an edition. The date chooses the rate table.
-pub data Sale { edition: Name, date: time.Date, copies: Count }
-pub Sale is csv.Csv
+import ./sales { Catalog, Movement }
 
 pub type Ledger {
   pub readonly title: Name,
@@ -29,27 +25,6 @@ pub type Ledger {
 // in a quarter, payable copies. Only a quarter has `counts`.
 pub data Account { edition: Name, batches: List<Batch>, counts: Counts? = none }
 
-pub type SaleProblem =
-  | extra_column(Text)
-  | unknown_edition(Text)
-  | no_rates(time.Date)
-  | too_many_returns(edition: Text, quarter: Quarter)
-
-pub SaleProblem is Shown {
-  fn text(self) -> Text {
-    match self {
-      :extra_column(name) => {
-        which = if name.is_empty() { "with no name" } else { "\"{name}\"" }
-        "there's an extra column {which}: the sales have just edition, date and copies"
-      }
-      :unknown_edition(name) => "the album has no edition \"{name}\""
-      :no_rates(date) => "no rate table is in force on {date}"
-      :too_many_returns(edition, quarter) =>
-        "more copies of \"{edition}\" were returned than shipped by the end of {quarter}"
-    }
-  }
-}
-
 // Without a quarter, copies that the contract holds in reserve would be paid for at once.
 pub data NeedsQuarter {}
 
@@ -57,26 +32,14 @@ pub NeedsQuarter is Shown {
   fn text(self) -> LogLine { "a reserve_percent above 0 needs a quarter" }
 }
 
-// Reads a CSV with just the columns edition, date and copies.
-pub fn sales_from_csv(text: Str) -> List<Sale> { rows_from_csv<Sale>(text) }
-
-// `csv.decode` passes over a column that has no field. Any such column could hide copies: it may
-// hold the 000 of 25,000, or a ditto mark that opens a quote and swallows the next row.
-internal fn rows_from_csv<Row: csv.Csv + Owned>(text: Str) -> List<Row> {
-  var header = csv.reader(text, ','), unseen = Set.of(csv.column_names<Row>())
-  if header.next() {
-    for cell in header.row {
-      name = cell.trim_chars(ascii_set(" \t"))  // As `trim_cells` does.
-      if not unseen.swap_remove(name) { fail SaleProblem.extra_column(name) }
-    }
-  }
-
-  csv.decode<Row>(text, ',', csv.RecordOptions { trim_cells: true })
-}
+// The library's callers know the rows that `Ledger.settle` takes, and their reader, by these names.
+pub type Sale = sales.Sale
+pub fn sales_from_csv(text: Str) -> List<Sale> { sales.from_csv<Sale>(text) }
 
 // The copies sold, by edition and by the first day of their rate table.
 type Tally = Map<(Text, time.Date), Count>
 
+// Settles a period's sales all at once.
 pub fn Ledger.settle(album: Album, sales: [Sale]) -> Ledger {
   claim if succeeds { result.accounts.size == album.editions.size }
   claim if succeeds {
@@ -115,53 +78,6 @@ pub fn Ledger.settle(album: Album, sales: [Sale]) -> Ledger {
   }
 
   Ledger { title: album.title, artist: album.artist, quarter: none, accounts }
-}
-
-// Settles the copies that are payable in one quarter. `rows` are the album's whole history.
-pub fn Ledger.settle_quarter(album: Album, rows: [Movement], quarter: Quarter) -> Ledger {
-  claim if succeeds {
-    result.quarter == quarter and result.accounts.size == album.editions.size
-  }
-
-  claim if succeeds {
-    timelines = movements.follow(album, rows, quarter)
-    every i, account in result.accounts {
-      account.pays(album, album.editions[i], timelines[i].last)
-    }
-  }
-
-  ledger_of(album, movements.follow(album, rows, quarter), quarter)
-}
-
-fn ledger_of(album: Album, timelines: [Timeline], quarter: Quarter) -> Ledger {
-  proved require timelines.size == album.editions.size
-
-  var accounts = List<Account>()
-  for i, edition in album.editions {
-    accounts.push(Account.settle(album, edition, timelines[i].last))
-  }
-
-  Ledger { title: album.title, artist: album.artist, quarter, accounts }
-}
-
-// Settles an edition's payable copies in one quarter.
-internal fn Account.settle(album: Album, edition: Edition, closing: Closing) -> Account {
-  claim if succeeds { result.pays(album, edition, closing) }
-
-  batches = closing.payable.map(lot => Batch.settle(album, edition, lot.rates, lot.copies))
-  Account { edition: edition.name, batches, counts: closing.counts }
-}
-
-// Whether this has a batch for each of the quarter's payable lots, priced as the album says.
-pub spec fn Account.pays(self, album: Album, edition: Edition, closing: Closing) -> Bool {
-  @edition == edition.name
-    and @counts == closing.counts
-    and @batches.size == closing.payable.size
-    and every i, batch in @batches {
-      batch.rates == closing.payable[i].rates
-        and batch.copies == closing.payable[i].copies
-        and batch.is_priced_for(album, edition)
-    }
 }
 
 pub fn refuse_reserves(album: Album) {
@@ -229,14 +145,13 @@ fn tally(album: Album, sales: [Sale]) -> Tally {
   claim if succeeds { is_tally_of(result, album, sales) }
   claim if every sale in sales { can_be_priced(sale, album) } { succeeds or fails TooLarge }
 
-  editions = Set.of(album.editions.map(edition => edition.name))
+  catalog = Catalog.of(album)
   var copies = Tally()
   for at, sale in sales {
     invariant is_tally_of(copies, album, sales[..at])
 
-    if not editions.has(sale.edition) { fail SaleProblem.unknown_edition(sale.edition) }
-    in_force =
-      rates.table_on(album.rate_tables, sale.date) else fail SaleProblem.no_rates(sale.date)
+    catalog.refuse_unpriced(sale.edition, sale.date)
+    in_force = rates.table_on(album.rate_tables, sale.date) else never
     edit count = copies.get_or_insert((sale.edition, in_force.from), 0)
     count = count.checked_add(sale.copies) else fail TooLarge {}
   }
@@ -276,4 +191,51 @@ fn account_of(album: Album, edition: Edition, tables: [RateTable], copies: Tally
   }
 
   Account { edition: edition.name, batches }
+}
+
+// Settles the copies that are payable in one quarter. `rows` are the album's whole history.
+pub fn Ledger.settle_quarter(album: Album, rows: [Movement], quarter: Quarter) -> Ledger {
+  claim if succeeds {
+    result.quarter == quarter and result.accounts.size == album.editions.size
+  }
+
+  claim if succeeds {
+    timelines = movements.follow(album, rows, quarter)
+    every i, account in result.accounts {
+      account.pays(album, album.editions[i], timelines[i].last)
+    }
+  }
+
+  ledger_of(album, movements.follow(album, rows, quarter), quarter)
+}
+
+fn ledger_of(album: Album, timelines: [Timeline], quarter: Quarter) -> Ledger {
+  proved require timelines.size == album.editions.size
+
+  var accounts = List<Account>()
+  for i, edition in album.editions {
+    accounts.push(Account.settle(album, edition, timelines[i].last))
+  }
+
+  Ledger { title: album.title, artist: album.artist, quarter, accounts }
+}
+
+// Settles an edition's payable copies in one quarter.
+internal fn Account.settle(album: Album, edition: Edition, closing: Closing) -> Account {
+  claim if succeeds { result.pays(album, edition, closing) }
+
+  batches = closing.payable.map(lot => Batch.settle(album, edition, lot.rates, lot.copies))
+  Account { edition: edition.name, batches, counts: closing.counts }
+}
+
+// Whether this has a batch for each of the quarter's payable lots, priced as the album says.
+pub spec fn Account.pays(self, album: Album, edition: Edition, closing: Closing) -> Bool {
+  @edition == edition.name
+    and @counts == closing.counts
+    and @batches.size == closing.payable.size
+    and every i, batch in @batches {
+      batch.rates == closing.payable[i].rates
+        and batch.copies == closing.payable[i].copies
+        and batch.is_priced_for(album, edition)
+    }
 }

@@ -8,11 +8,11 @@ import ./covers
 import ./entries { AlbumEntry, EditionEntry, Exception, Nullable, Share, Track, Writer }
 import ./exceptions { ExceptionProblem }
 import ./history { History, Outlay }
-import ./ledger { Account, Ledger, Sale, SaleProblem }
-import ./movements { Movement }
+import ./ledger { Account, Ledger }
 import ./quarters { Quarter }
 import ./rates { RateTable }
 import ./reserves { Counts }
+import ./sales { Movement, Sale, SaleProblem }
 import ./sketches { AlbumSketch, ExceptionSketch, HistorySketch, SaleSketch }
 import ./statements
 

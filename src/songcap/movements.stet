@@ -1,19 +1,12 @@
 // Takes each edition through the quarters of an album's whole sales history.
 part lemmas/movements
 
-import csv
-import time
 import ./album { Album, Edition }
-import ./entries { Name }
-import ./ledger { SaleProblem }
 import ./money { TooLarge }
 import ./quarters { Quarter }
 import ./rates { Count, RateTable }
 import ./reserves { Closing, Lot, Reserve }
-
-// Copies of an edition that were shipped, or returned if they're negative.
-pub data Movement { edition: Name, date: time.Date, copies: Int }
-pub Movement is csv.Csv
+import ./sales { Catalog, SaleProblem }
 
 // An edition's quarters, up to the one that was asked for.
 pub data Timeline {
@@ -23,10 +16,9 @@ pub data Timeline {
   last: Closing,
 }
 
-// Reads a CSV with just the columns edition, date and copies.
-pub fn from_csv(text: Str) -> List<Movement> { ledger.rows_from_csv<Movement>(text) }
-
-pub fn Movement.quarter(self) -> Quarter { Quarter.containing(@date) }
+// The library's callers know a history's rows, and their reader, by these names.
+pub type Movement = sales.Movement
+pub fn from_csv(text: Str) -> List<Movement> { sales.from_csv<Movement>(text) }
 
 // Returns a timeline for each of the album's editions. The rows may be in any order.
 pub fn follow(album: Album, rows: [Movement], last: Quarter) -> List<Timeline> {
@@ -119,11 +111,11 @@ spec fn net_before(rows: [Movement], end: Int) -> Int {
 }
 
 spec fn shipped_under(rows: [Movement], tables: [RateTable], rates: RateTable, end: Int) -> Int {
-  rows.sum(row => if row.quarter().index < end { row.shipped_under(tables, rates) } else { 0 })
+  rows.sum(row => if row.quarter().index < end { shipped_by(row, tables, rates) } else { 0 })
 }
 
-spec fn Movement.shipped_under(self, tables: [RateTable], rates: RateTable) -> Int {
-  if rates.is_in_force(tables, @date) { max(@copies, 0) } else { 0 }
+spec fn shipped_by(row: Movement, tables: [RateTable], rates: RateTable) -> Int {
+  if rates.is_in_force(tables, row.date) { max(row.copies, 0) } else { 0 }
 }
 
 pub spec fn can_be_priced(row: Movement, album: Album) -> Bool {
@@ -134,13 +126,8 @@ pub spec fn can_be_priced(row: Movement, album: Album) -> Bool {
 fn refuse_unpriced(album: Album, rows: [Movement]) {
   claim succeeds == every row in rows { can_be_priced(row, album) }
 
-  editions = Set.of(album.editions.map(edition => edition.name))
-  for row in rows {
-    if not editions.has(row.edition) { fail SaleProblem.unknown_edition(row.edition) }
-    if not album.rate_tables.any(each => each.from <= row.date) {
-      fail SaleProblem.no_rates(row.date)
-    }
-  }
+  catalog = Catalog.of(album)
+  for row in rows { catalog.refuse_unpriced(row.edition, row.date) }
 }
 
 fn follow_editions(album: Album, rows: [Movement], last: Quarter) -> List<Timeline> {
@@ -215,8 +202,7 @@ fn shipped_in(rows: [Movement], album: Album) -> List<Lot> {
   proved require every row in rows { can_be_priced(row, album) }
   claim result.sum(lot => lot.copies) == rows.sum(row => max(row.copies, 0))
   claim every each: RateTable {
-    reserves.copies_under(result, each)
-      == rows.sum(row => row.shipped_under(album.rate_tables, each))
+    reserves.copies_under(result, each) == rows.sum(row => shipped_by(row, album.rate_tables, each))
   }
 
   rows.map(row => Lot {

@@ -4,10 +4,9 @@ import time
 import ./entries {
   AlbumEntry, Contract, EditionEntry, EditionNames, Exception, Share, Track, Writer,
 }
-import ./ledger { Sale }
-import ./movements { Movement }
 import ./quarters { Quarter }
 import ./rates { Length, Millionths, Percentage, Rate, RateTable }
+import ./sales { Movement, Sale }
 import ./samples { date }
 
 type Person = ann | bo | cy | di

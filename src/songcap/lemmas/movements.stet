@@ -15,7 +15,7 @@ proof fn one_more_quarter(
   claim every rates: RateTable {
     shipped_under(rows, tables, rates, quarter.index + 1)
       == shipped_under(rows, tables, rates, quarter.index)
-        + own.sum(row => row.shipped_under(tables, rates))
+        + own.sum(row => shipped_by(row, tables, rates))
   }
 }
 
