@@ -46,8 +46,10 @@ pub data Credit {
   share: SharePercent,
   standing: Standing,
   deal: Deal? = none,
+  // Each is true if an exception for this share says so, by an `above_cap` of true or of false.
   above_cap: Bool = false,
-}
+  kept_under_cap: Bool = false,
+} where not (above_cap and kept_under_cap)
 
 pub type AlbumProblem =
   | repeated(what: Text, name: Text)
@@ -227,6 +229,7 @@ spec fn entered_credit(track: Track, share: Share, found: Writer?) -> Credit? {
     standing: if writer.controlled { :controlled } else { :outside },
     deal: none,
     above_cap: false,
+    kept_under_cap: false,
   }
 }
 

@@ -49,70 +49,103 @@ pub fn apply(
     every each in exceptions { only_cuts_by_name(each, entered, covers) }
   }
 
-  // The shares that have an `above_cap` of false, by their edition's place and their own.
-  var kept_under = Set<(Int, Int)>()
   for index, exception in exceptions {
-    // The earlier exceptions are done. The inner loops add this one, a credit at a time.
     invariant every i, each in editions { is_negotiated(each, entered[i], exceptions[..index]) }
     invariant every each in exceptions[..index] { only_cuts_by_name(each, entered, covers) }
-    invariant are_noted(kept_under, entered, exceptions[..index])
 
-    number = index + 1
-    var matched = Set<Text>()
-    for at, edit edition in editions {
-      invariant only_cuts_by_name(exception, entered[..at], covers)
-      invariant are_noted(kept_under, entered, exceptions[..index])
-      invariant are_noted(kept_under, entered[..at], [exception])
-      invariant every i in 0..at { is_negotiated(editions[i], entered[i], exceptions[..number]) }
-      invariant every i in at..editions.size {
-        is_negotiated(editions[i], entered[i], exceptions[..index])
-      }
-
-      if exception.editions is some(listed) and not listed.has(edition.name) { continue }
-      for place, edit credit in edition.credits {
-        invariant edition.credits.size == entered[at].credits.size
-        invariant are_noted(kept_under, entered, exceptions[..index])
-        invariant are_noted(kept_under, entered[..at], [exception])
-        invariant every j in 0..place {
-          if keeps_under(exception, edition.name, entered[at].credits[j]) {
-            kept_under.has((at, j))
-          }
-        }
-
-        invariant every j in 0..place {
-          has_terms(edition.credits[j], entered[at].credits[j], edition.name, exceptions[..number])
-            and not (names(exception, entered[at].credits[j])
-              and needs_writer(exception, entered[at].credits[j], covers))
-        }
-
-        invariant every j in place..edition.credits.size {
-          has_terms(edition.credits[j], entered[at].credits[j], edition.name, exceptions[..index])
-        }
-
-        if not names(exception, credit) { continue }
-        if needs_writer(exception, credit, covers) {
-          fail ExceptionProblem { number, reason: :needs_writer(credit.track, credit.writer) }
-        }
-
-        grant(exception, number, edit credit)
-        if exception.above_cap == false { _ = kept_under.add((at, place)) }
-        if credit.above_cap and kept_under.has((at, place)) {
-          fail ExceptionProblem { number, reason: :contradiction(credit.track, credit.writer) }
-        }
-
-        _ = matched.add(edition.name)
-      }
+    apply_to_album(exception, covers, edit editions) catch reason {
+      fail ExceptionProblem { number: index + 1, reason }
     }
-
-    if exception.editions is some(listed)
-        and listed.first_where(name => not matched.has(name)) is some(name) {
-      fail ExceptionProblem { number, reason: :not_on(name) }
-    }
-
-    if matched.is_empty() { fail ExceptionProblem { number, reason: :matches_nothing } }
   }
 
   editions
+}
+
+fn apply_to_album(exception: Exception, covers: Set<Text>, edit editions: List<Edition>) {
+  spec before = old editions
+  claim editions.size == before.size
+  claim if succeeds {
+    every i, edition in editions { is_negotiated(edition, before[i], [exception]) }
+  }
+
+  claim if succeeds { only_cuts_by_name(exception, before, covers) }
+
+  var matched = Set<Text>()
+  for edit edition in editions {
+    places = shares_for(exception, edition)
+    grant_each(exception, covers, places, edit edition)
+    if not places.is_empty() { _ = matched.add(edition.name) }
+  }
+
+  if exception.editions is some(listed)
+      and listed.first_where(name => not matched.has(name)) is some(name) {
+    fail Reason.not_on(name)
+  }
+
+  if matched.is_empty() { fail Reason.matches_nothing }
+}
+
+// Returns the places of the edition's credits that the exception is for, in order.
+fn shares_for(exception: Exception, edition: Edition) -> List<Size> {
+  claim every place in result { place < edition.credits.size }
+  claim result.all_distinct(place => place)
+  claim every j, credit in edition.credits {
+    result.has(j) == is_for(exception, edition.name, credit)
+  }
+
+  var places = List<Size>()
+  if exception.editions is some(listed) and not listed.has(edition.name) { return places }
+  for place, credit in edition.credits {
+    if (exception.track is none or exception.track == credit.track)
+        and (exception.writer is none or exception.writer == credit.writer) {
+      places.push(place)
+    }
+  }
+
+  places
+}
+
+fn grant_each(exception: Exception, covers: Set<Text>, places: [Size], edit edition: Edition) {
+  proved require places == shares_for(exception, edition)
+  spec before = old edition
+  claim if succeeds { is_negotiated(edition, before, [exception]) }
+  claim if succeeds { only_cuts_by_name(exception, [before], covers) }
+
+  for place in places { grant(exception, covers, edit edition.credits[place]) }
+}
+
+// Gives a share the terms of an exception that's for it, unless they clash with an earlier one's.
+fn grant(exception: Exception, covers: Set<Text>, edit credit: Credit) {
+  if needs_writer(exception, credit, covers) {
+    fail Reason.needs_writer(credit.track, credit.writer)
+  }
+
+  if deal_of(exception) is some(deal) {
+    if credit.deal is not none { fail Reason.second_rate(credit.track, credit.writer) }
+    credit.deal = deal
+  }
+
+  match exception.above_cap {
+    none => {}
+    some(true) if not credit.kept_under_cap => credit.above_cap = true
+    some(false) if not credit.above_cap => credit.kept_under_cap = true
+    else => fail Reason.contradiction(credit.track, credit.writer)
+  }
+}
+
+// Whether an exception that matches this share could cut an outside writer whom it wasn't meant
+// for. Any fixed rate counts, since the statutory rate may rise above it.
+fn needs_writer(exception: Exception, credit: Credit, covers: Set<Text>) -> Bool {
+  can_cut = exception.rate is not none or (exception.percent is some(percent) and percent < 100)
+  can_cut
+    and credit.standing == :outside
+    and exception.writer is none
+    and not (exception.track is some(title) and covers.has(title))
+}
+
+fn deal_of(exception: Exception) -> Deal? {
+  if exception.rate is some(rate) { return :fixed(rate) }
+  :percent_of_statutory(try exception.percent)
 }
 
 spec fn is_negotiated(edition: Edition, entered: Edition, exceptions: [Exception]) -> Bool {
@@ -132,13 +165,21 @@ pub spec fn has_credits(edition: Edition, entered: [Credit], exceptions: [Except
 
 // Only a credit's terms change. It gets those of each exception that's for it, and no others.
 spec fn has_terms(credit: Credit, was: Credit, edition: Name, exceptions: [Exception]) -> Bool {
-  credit == Credit { ..was, deal: credit.deal, above_cap: credit.above_cap }
+  credit == Credit {
+    ..was,
+    deal: credit.deal,
+    above_cap: credit.above_cap,
+    kept_under_cap: credit.kept_under_cap,
+  }
     and credit.above_cap
       == (was.above_cap
         or any each in exceptions { is_for(each, edition, was) and each.above_cap == true })
+    and credit.kept_under_cap
+      == (was.kept_under_cap or any each in exceptions { keeps_under(each, edition, was) })
     and not (credit.above_cap and any each in exceptions { keeps_under(each, edition, was) })
     and (credit.deal == was.deal
-      or any each in exceptions { is_for(each, edition, was) and sets_rate(each) })
+      or (was.deal is none
+        and any each in exceptions { is_for(each, edition, was) and sets_rate(each) }))
     and every each in exceptions {
       if is_for(each, edition, was) and sets_rate(each) { is_agreed(credit.deal, each) }
     }
@@ -152,15 +193,6 @@ spec fn is_for(exception: Exception, edition: Name, credit: Credit) -> Bool {
 
 spec fn keeps_under(exception: Exception, edition: Name, credit: Credit) -> Bool {
   is_for(exception, edition, credit) and exception.above_cap == false
-}
-
-// Whether `places` has each share that one of these exceptions keeps under the cap.
-spec fn are_noted(places: Set<(Int, Int)>, editions: [Edition], exceptions: [Exception]) -> Bool {
-  every i, edition in editions {
-    every j, credit in edition.credits {
-      if any each in exceptions { keeps_under(each, edition.name, credit) } { places.has((i, j)) }
-    }
-  }
 }
 
 spec fn sets_rate(exception: Exception) -> Bool {
@@ -192,35 +224,4 @@ spec fn only_cuts_by_name(exception: Exception, editions: [Edition], covers: Set
       if is_for(exception, edition.name, credit) { not needs_writer(exception, credit, covers) }
     }
   }
-}
-
-fn names(exception: Exception, credit: Credit) -> Bool {
-  (exception.track is none or exception.track == credit.track)
-    and (exception.writer is none or exception.writer == credit.writer)
-}
-
-// Whether an exception that matches this share could cut an outside writer whom it wasn't meant
-// for. Any fixed rate counts, since the statutory rate may rise above it.
-fn needs_writer(exception: Exception, credit: Credit, covers: Set<Text>) -> Bool {
-  can_cut = exception.rate is not none or (exception.percent is some(percent) and percent < 100)
-  can_cut
-    and credit.standing == :outside
-    and exception.writer is none
-    and not (exception.track is some(title) and covers.has(title))
-}
-
-fn grant(exception: Exception, number: Int, edit credit: Credit) {
-  if exception.above_cap == true { credit.above_cap = true }
-  if deal_of(exception) is some(deal) {
-    if credit.deal is not none {
-      fail ExceptionProblem { number, reason: :second_rate(credit.track, credit.writer) }
-    }
-
-    credit.deal = deal
-  }
-}
-
-fn deal_of(exception: Exception) -> Deal? {
-  if exception.rate is some(rate) { return :fixed(rate) }
-  :percent_of_statutory(try exception.percent)
 }
