@@ -4,7 +4,7 @@ import ./album { Album, Credit, Edition }
 import ./cap { Demand }
 import ./exceptions
 import ./money { Amount, TooLarge }
-import ./rates { Count, Millionths, PaidOnPercent, Price, RateTable }
+import ./rates { Count, Millionths, Percent, Price, Rate, RateTable }
 
 // `due` is what the share would be paid if there were no cap.
 pub type Payment {
@@ -82,7 +82,7 @@ pub fn Batch.settle(album: Album, edition: Edition, rates: RateTable, copies: Co
 
   var payments = List<Payment>()
   for credit in edition.credits {
-    price = Price { ..price_of(album, credit, rates), paid_on: paid_on_for(credit, edition) }
+    price = price_of(album, edition, credit, rates)
     payments.push(Payment { credit, price, due: price.amount(copies, credit.share), paid: 0 })
   }
 
@@ -207,38 +207,30 @@ fn Payment.demand(self) -> Demand {
 
 pub fn Payment.cut(self) -> Amount { @due - @paid }
 
-// Free goods are a term of the artist's contract, so an outside writer is paid on every copy.
-fn paid_on_for(credit: Credit, edition: Edition) -> PaidOnPercent {
-  match credit.standing {
-    :outside => 100
-    :controlled => edition.paid_on
-  }
-}
-
-fn price_of(album: Album, credit: Credit, rates: RateTable) -> Price {
+fn price_of(album: Album, edition: Edition, credit: Credit, rates: RateTable) -> Price {
   claim if succeeds { is_right_price(result, album, credit, rates) }
+  claim if succeeds {
+    result.paid_on == (if credit.standing == :controlled { edition.paid_on } else { 100 })
+  }
 
-  match credit.deal {
-    none => usual_price(album, credit, rates)
-    some(:percent_of_statutory(percent)) => Price { rate: rates.full_rate(credit.length), percent }
-    some(:fixed(rate)) => Price { rate, percent: 100 }
+  (rate, percent): (Rate, Percent) = match credit.deal {
+    some(:percent_of_statutory(agreed)) => (rates.full_rate(credit.length), agreed)
+    some(:fixed(agreed)) => (agreed, 100)
+    none if credit.standing == :outside => (rates.full_rate(credit.length), 100)
+    none => (artists_rate(album, credit, rates), album.contract.controlled_percent)
+  }
+
+  // Free goods are a term of the artist's contract, so an outside writer is paid on every copy.
+  match credit.standing {
+    :outside => Price { rate, percent, paid_on: 100 }
+    :controlled => Price { rate, percent, paid_on: edition.paid_on }
   }
 }
 
-fn usual_price(album: Album, credit: Credit, rates: RateTable) -> Price {
-  match credit.standing {
-    :outside => Price { rate: rates.full_rate(credit.length), percent: 100 }
-    :controlled => {
-      agreed = album.frozen_rates else rates
-      rate = if album.contract.pays_long_songs {
-        agreed.full_rate(credit.length)
-      } else {
-        agreed.per_song
-      }
-
-      Price { rate, percent: album.contract.controlled_percent }
-    }
-  }
+// The rate of which the contract pays the artist a percent.
+fn artists_rate(album: Album, credit: Credit, rates: RateTable) -> Rate {
+  agreed = album.frozen_rates else rates
+  if album.contract.pays_long_songs { agreed.full_rate(credit.length) } else { agreed.per_song }
 }
 
 fn cap_price_of(album: Album, edition: Edition, rates: RateTable) -> Price {
