@@ -1,10 +1,9 @@
 // Each edition's copies and money, quarter by quarter.
 import ./album { Album, Edition }
-import ./batch { Batch }
 import ./entries { Name }
 import ./ledger { Account, Ledger }
-import ./money { Amount }
 import ./movements { Timeline }
+import ./outlay { Outlay }
 import ./quarters { Quarter }
 import ./reserves { Closing, Counts }
 import ./sales { Movement }
@@ -24,14 +23,6 @@ pub data EditionHistory { edition: Name, rows: List<Row>, total: Outlay }
 
 // A row doesn't keep its payments, which could run to millions. `Ledger.settle_quarter` has them.
 pub data Row { quarter: Quarter, counts: Counts, outlay: Outlay }
-
-// What writers were paid, and who bore it.
-pub type Outlay {
-  pub readonly paid: Amount,
-  pub readonly label_cost: Amount,
-  pub readonly artist_charge: Amount,
-}
-  claim @paid.units == @label_cost.units + @artist_charge.units
 
 pub fn History.up_to(album: Album, rows: [Movement], quarter: Quarter) -> History {
   claim if succeeds {
@@ -58,7 +49,7 @@ fn album_history(album: Album, timelines: [Timeline], quarter: Quarter) -> Histo
     editions.push(edition_history(album, edition, timelines[i].active))
   }
 
-  total = sum_of(editions.map(each => each.total))
+  total = Outlay.sum_of(editions.map(each => each.total))
   History { title: album.title, artist: album.artist, quarter, editions, total }
 }
 
@@ -92,37 +83,15 @@ spec fn EditionHistory.lists(self, edition: Edition, closings: [Closing]) -> Boo
     }
 }
 
-spec fn Outlay.is_sum_of(self, parts: [Outlay]) -> Bool {
-  @paid.units == parts.sum(part => part.paid.units)
-    and @label_cost.units == parts.sum(part => part.label_cost.units)
-    and @artist_charge.units == parts.sum(part => part.artist_charge.units)
-}
-
 fn edition_history(album: Album, edition: Edition, closings: [Closing]) -> EditionHistory {
   claim if succeeds { result.lists(edition, closings) }
 
   rows = closings.map(closing => Row {
     quarter: closing.quarter,
     counts: closing.counts,
-    outlay: sum_of(Account.settle(album, edition, closing).batches.map(outlay_of)),
+    outlay: Outlay.of_batches(Account.settle(album, edition, closing).batches),
   })
 
-  total = sum_of(rows.map(row => row.outlay))
+  total = Outlay.sum_of(rows.map(row => row.outlay))
   EditionHistory { edition: edition.name, rows, total }
-}
-
-fn outlay_of(batch: Batch) -> Outlay {
-  Outlay {
-    paid: batch.payments.sum(payment => payment.paid),
-    label_cost: batch.label_cost,
-    artist_charge: batch.artist_charge,
-  }
-}
-
-fn sum_of(parts: [Outlay]) -> Outlay {
-  claim if succeeds { result.is_sum_of(parts) }
-
-  label_cost = money.total(parts.map(part => part.label_cost))
-  artist_charge = money.total(parts.map(part => part.artist_charge))
-  Outlay { paid: money.total([label_cost, artist_charge]), label_cost, artist_charge }
 }

@@ -7,8 +7,9 @@ import ./batch { Batch }
 import ./covers
 import ./entries { AlbumEntry, EditionEntry, Exception, Nullable, Share, Track, Writer }
 import ./exceptions { ExceptionProblem }
-import ./history { History, Outlay }
+import ./history { History }
 import ./ledger { Account, Ledger }
+import ./outlay { Outlay }
 import ./quarters { Quarter }
 import ./rates { RateTable }
 import ./reserves { Counts }

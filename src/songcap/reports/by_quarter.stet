@@ -1,11 +1,12 @@
 // The history: what became of each edition's copies, and what they cost, quarter by quarter.
-import ../history { History, Outlay }
-import ./layout { dollars }
+import ../history { History }
+import ../outlay { Outlay }
+import ./layout
 
 pub fn text(history: History) -> Text {
   var headings: List<Text> = ["Edition", "Quarter"]
   headings.extend(layout.count_headings)
-  headings.extend(["Paid to writers", "Label's cost", "Charged to artist"])
+  headings.extend(layout.outlay_headings)
 
   no_counts = List<Text>.filled(layout.count_headings.size, "")
   var rows: List<List<Text>> = [headings]
@@ -25,6 +26,6 @@ pub fn text(history: History) -> Text {
 fn cells(edition: Str, quarter: Str, counts: [Text], outlay: Outlay) -> List<Text> {
   var row: List<Text> = [edition, quarter]
   row.extend(counts)
-  row.extend([dollars(outlay.paid), dollars(outlay.label_cost), dollars(outlay.artist_charge)])
+  row.extend(layout.outlay_cells(outlay))
   row
 }

@@ -3,6 +3,7 @@ import unicode { Align }
 import ../batch { Batch }
 import ../ledger { Ledger }
 import ../money { Usd }
+import ../outlay { Outlay }
 import ../rates { Count, Percent, Price }
 import ../reserves { Counts }
 
@@ -58,6 +59,12 @@ pub fn count_cells(counts: Counts) -> List<Text> {
     counts.in_reserve,
     counts.returns_carried,
   ].map(count => count.with_commas())
+}
+
+pub const outlay_headings: List<Text> = ["Paid to writers", "Label's cost", "Charged to artist"]
+
+pub fn outlay_cells(outlay: Outlay) -> List<Text> {
+  [dollars(outlay.paid), dollars(outlay.label_cost), dollars(outlay.artist_charge)]
 }
 
 // Lines up the rows. The first `word_columns` are aligned left, and the numbers after them right.

@@ -3,6 +3,7 @@ import ../album { Credit }
 import ../batch { Batch }
 import ../ledger { Ledger }
 import ../money
+import ../outlay { Outlay }
 import ../rates { Price }
 import ./layout { dollars }
 
@@ -64,20 +65,19 @@ fn free_goods(price: Price) -> Text {
 }
 
 fn totals_text(ledger: Ledger) -> Text {
-  var rows: List<List<Text>> = [
-    ["Edition", "Paid to writers", "Label's cost", "Charged to artist", "Cut from artist's songs"],
-  ]
+  var headings: List<Text> = ["Edition"]
+  headings.extend(layout.outlay_headings)
+  headings.push("Cut from artist's songs")
+
+  var rows: List<List<Text>> = [headings]
   for account in ledger.accounts { rows.push(totals_row(account.edition, account.batches)) }
   rows.push(totals_row("Total", ledger.accounts.flat_map(account => account.batches)))
   layout.columns(rows, 1)
 }
 
 fn totals_row(name: Str, batches: [Batch]) -> List<Text> {
-  [
-    name,
-    dollars(money.total(batches.flat_map(batch => batch.payments.map(payment => payment.paid)))),
-    dollars(money.total(batches.map(batch => batch.label_cost))),
-    dollars(money.total(batches.map(batch => batch.artist_charge))),
-    dollars(money.total(batches.map(batch => batch.cut()))),
-  ]
+  var row: List<Text> = [name]
+  row.extend(layout.outlay_cells(Outlay.of_batches(batches)))
+  row.push(dollars(money.total(batches.map(batch => batch.cut()))))
+  row
 }
