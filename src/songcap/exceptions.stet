@@ -105,13 +105,26 @@ fn shares_for(exception: Exception, edition: Edition) -> List<Size> {
   places
 }
 
+// Grants the exception to the shares at these places, and leaves the others alone.
 fn grant_each(exception: Exception, covers: Set<Text>, places: [Size], edit edition: Edition) {
   proved require places == shares_for(exception, edition)
   spec before = old edition
   claim if succeeds { is_negotiated(edition, before, [exception]) }
   claim if succeeds { only_cuts_by_name(exception, [before], covers) }
 
-  for place in places { grant(exception, covers, edit edition.credits[place]) }
+  for done, place in places {
+    invariant edition.credits.size == before.credits.size
+    invariant every j, was in before.credits {
+      if places[..done].has(j) {
+        has_terms(edition.credits[j], was, before.name, [exception])
+          and not needs_writer(exception, was, covers)
+      } else {
+        edition.credits[j] == was
+      }
+    }
+
+    grant(exception, covers, edit edition.credits[place])
+  }
 }
 
 // Gives a share the terms of an exception that's for it, unless they clash with an earlier one's.
