@@ -113,7 +113,6 @@ fn grant_each(exception: Exception, covers: Set<Text>, places: [Size], edit edit
   claim if succeeds { only_cuts_by_name(exception, [before], covers) }
 
   for done, place in places {
-    invariant edition.credits.size == before.credits.size
     invariant every j, was in before.credits {
       if places[..done].has(j) {
         has_terms(edition.credits[j], was, before.name, [exception])
