@@ -68,7 +68,8 @@ internal fn Catalog.of(album: Album) -> Catalog {
   }
 }
 
-internal fn Catalog.refuse_unpriced(self, edition: Name, date: time.Date) {
+// This runs for every row, so it's inline.
+internal inline fn Catalog.refuse_unpriced(self, edition: Name, date: time.Date) {
   if not @editions.has(edition) { fail SaleProblem.unknown_edition(edition) }
   if not (@first_day is some(first) and first <= date) { fail SaleProblem.no_rates(date) }
 }
