@@ -56,12 +56,6 @@ pub fn two_huge_periods() -> List<Batch> {
   var entry = small_album()
   entry.editions[0].tracks = ["Cover"]
   entry.contract.cap_songs = 0
-  [0, 1].map(
-    rate_table => batch_of(
-      entry,
-      edition: 0,
-      rate_table: rate_table,
-      copies: 400_000_000_000_000_000,
-    )
-  )
+  copies = 400_000_000_000_000_000
+  [0, 1].map(period => batch_of(entry, edition: 0, rate_table: period, copies: copies))
 }
