@@ -34,8 +34,8 @@ These are the ones that neither SPEC.md nor README.md gives.
 - The contract's `reserve_percent` and `paid_on_percent` are checked even if every edition replaces
   them.
 - A `rate_date` may be later than a sale, and still sets that sale's cap and the artist's rate.
-- An exception is refused if it matches no share, or none on an edition that it names. So is one with
-  `"editions": []`, or whose only term is a false `above_cap`.
+- An exception is refused if it matches no share, or none on an edition that it names, or if it gives
+  a share a second rate. So is one with `"editions": []`, or whose only term is a false `above_cap`.
 - A song in the public domain is entered with a stand-in writer and an exception with a `rate` of 0.
 
 ### The sales
@@ -43,8 +43,8 @@ These are the ones that neither SPEC.md nor README.md gives.
   around a cell or a column's name don't count.
 - A return's date only chooses its quarter, so it may be dated before the copies that were shipped in
   that quarter.
-- Of several rows with an unknown edition or no rate table, the first is reported, and by its edition
-  if it has both faults.
+- A row with an unknown edition, or that's dated before every rate table, is refused. Of several such
+  rows the first is reported, and by its edition if it has both faults.
 - If several editions have more returned than shipped, the refusal names the first in the album, and
   its earliest such quarter.
 

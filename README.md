@@ -1,26 +1,103 @@
 # songcap
 
-Fits an album's songwriting royalties under the cap in the artist's contract. Outside writers are
-paid their full rates first, the artist's own shares divide what's left of the cap, and any excess is
-charged to the artist's recording royalties. It's a library, in src/songcap/, with a small command.
+A record label pays songwriters for every copy of an album that it sells, but its contract with the
+artist caps the total. songcap works out, for the label's royalty clerk, what each writer is paid
+under that cap, and prints a statement for each writer's publisher. It's a library with a small
+command.
+
+## A first run
+The command reads two files: the album, with its contract and writers, and the sales. From the top of
+this project, build it and print one publisher's statements for the sample album:
 
     stet build
-    tmp/main summary sample/album.json sample/sales.csv      # how each edition fits under its cap
-    tmp/main statements sample/album.json sample/sales.csv   # each edition's publisher statements
-    tmp/main statements sample/album.json sample/sales.csv --publisher "Harbor Music"
-    tmp/main covers sample/album.json sample/sales.csv       # what each cover cost the artist
+    tmp/main statements sample/album.json sample/sales.csv --publisher "Old Oak Publishing"
 
-test/expected/ has what the reports print. The command exits with 1 if it refuses the entries,
-with 2 for a wrong command line, such as `--publisher` given twice, and with 3 if output was lost. If
-its reader stops early, as `| head` does, it ends quietly by SIGPIPE (141 in a shell). It changes no
-file.
+The second command prints a statement for each *edition*, or version of the album, that has sales and
+one of that publisher's songs:
+
+    Statement for Old Oak Publishing
+    Night Bus (CD), by Mara Quill
+    Track           Writer      Table from  Length  Share  Copies           Rate       Due   Cut      Paid
+    The Long River  Léon Abara  2025-01-01    7:25   100%  40,000   75% of 0.196  5,880.00  0.00  5,880.00
+    The Long River  Léon Abara  2026-01-01    7:25   100%   8,000  75% of 0.2016  1,209.60  0.00  1,209.60
+    Total payable: $7,089.60
+
+    Statement for Old Oak Publishing
+    Night Bus (Deluxe LP), by Mara Quill
+    Track           Writer      Table from  Length  Share  Copies    Rate       Due   Cut      Paid
+    The Long River  Léon Abara  2026-01-01    7:25   100%  10,000  0.2016  2,016.00  0.00  2,016.00
+    Winter Waltz    Léon Abara  2026-01-01    5:20    50%  10,000  0.1512    756.00  0.00    756.00
+    Total payable: $2,772.00
+
+Leave out `--publisher` to print every publisher's statements. The summary shows who bears the cost,
+and ends with these totals:
+
+    tmp/main summary sample/album.json sample/sales.csv | tail -n 5
+
+    Edition    Paid to writers  Label's cost  Charged to artist  Cut from artist's songs
+    CD               22,860.00     22,860.00               0.00                 4,696.00
+    Deluxe LP         5,362.00      4,762.50             599.50                 2,476.50
+    Single              555.63        555.63               0.00                     0.00
+    Total            28,777.63     28,178.13             599.50                 7,172.50
+
+## How the money is shared
+Each writer has a *share* of a song. The shares that fall under the artist's contract are *controlled*,
+and are called the artist's shares here. Everyone else is an *outside writer*, and a *cover* is a song
+with no controlled share.
+
+Outside writers are paid first, at the *statutory rate* that the law sets, unless an *exception* records
+that another rate was negotiated. The artist's shares then divide what's left of the cap, so they may
+be *cut*. If the outside writers alone go over the cap, the excess is charged to the artist's recording
+royalties, as 599.50 is on the Deluxe LP above.
+
+A contract may have two more terms. A *reserve* is a part of the shipped copies that isn't paid for
+until some quarters later, in case shops return them. *Free goods* are a part of the copies that the
+contract writes off, so that the artist's shares and the cap are figured on the rest.
+
+## The main guarantees
+These are proved for all entries that are accepted:
+- The cap never reduces an outside writer's pay, even on a song that they wrote with the artist.
+- No payment is negative, or more than its share is due.
+- What writers are paid equals the label's cost plus the charge to the artist, to the cent.
+- The label never bears more than the cap, unless an exception raises it, and the artist loses only
+  what goes over it.
+- Every copy is counted once, and each payment is on just one publisher's statement.
+
+Reading the files and printing the reports are only tested, and so are how many copies are held in
+reserve and when they're released. [What's proved](#whats-proved) and
+[What's only tested](#whats-only-tested) have the details.
+
+## What it can't catch
+- The program keeps no record of what was paid. A back-dated row or an edited term silently restates
+  quarters that were already paid. So date a late return in the open quarter, which is the first that
+  you haven't paid yet, and compare `history` with what was paid.
+- `--quarter` releases no earlier reserve unless the earlier rows are in the sales file, so always give
+  it the album's whole history. A row that's pasted twice is paid twice.
+- A writer's `controlled` flag is taken as entered, and a wrong one moves money. The latest rate table
+  has no end, so sales are priced by it until you enter the next one.
+
+## The reports
+Each is run as `tmp/main REPORT ALBUM SALES`, and [test/expected/](test/expected) has a sample of each.
+
+| Report | What it shows |
+|-|-|
+| `statements` | It prints each edition's publisher statements, or with `--publisher NAME`, just that publisher's. |
+| `summary` | It shows how each edition fits under its cap, share by share. |
+| `covers` | It shows what each cover cost the artist. Two covers can be to blame for the same dollar, so each has two figures: its part of what all the covers cost, and what dropping it alone would have saved. |
+| `history` | It shows each edition's copies and money, quarter by quarter. It needs `--quarter`. |
+
+The command changes no file. It exits with 1 if it refuses the entries, with 2 for a wrong command
+line, such as `--publisher` given twice, and with 3 if output was lost. If its reader stops early, as
+`| head` does, it ends quietly by SIGPIPE (141 in a shell).
 
 ## Paying a quarter
-With `--quarter`, the sales are the album's whole history, returns and all, and each of those reports
-covers just that quarter's payable copies.
+With `--quarter`, the sales are the album's whole history, returns and all, and `statements`, `summary`
+and `covers` are for just the copies that are payable in that quarter.
 
     tmp/main statements sample/album_with_reserves.json sample/sales_with_returns.csv \
       --quarter 2026-Q2 --publisher "Harbor Music"
+
+That prints:
 
     Statement for Harbor Music in 2026-Q2
     Night Bus (CD), by Mara Quill
@@ -40,8 +117,8 @@ covers just that quarter's payable copies.
 This contract holds 25% for two quarters. Of the 10,000 CDs held in 2025-Q4, returns cancel 4,000 and
 the other 6,000 are released. Of the 3,000 shipped in 2026-Q2, 750 are held and 2,250 are payable.
 
-`history` needs `--quarter`. It [shows](test/expected/history_2027-Q2.txt) each edition's counts and
-money in every quarter up to that one that has a sales row or released copies, and totals the money.
+`history` [shows](test/expected/history_2027-Q2.txt) each edition's counts and money in every quarter
+that has a sales row or released copies, up to the one given, and totals the money.
 
     tmp/main history sample/album_with_reserves.json sample/sales_with_returns.csv --quarter 2027-Q2
 
@@ -68,7 +145,7 @@ an optional field that doesn't apply.
 |-|-|
 | `title`, `artist` | For the reports' headings. |
 | `rate_tables` | The statutory rates `per_song` and `per_minute`, `from` a date until the next table's. A song's full rate is the greater of the two, counting each minute that it starts. |
-| `writers` | Each one's `name` and `publisher`, and whether the artist's contract covers them (`controlled`). |
+| `writers` | Each one's `name` and `publisher`, and whether they fall under the artist's contract (`controlled`). |
 | `tracks` | A `title`, a `length` such as `"4:05"`, and the writers' `shares`, which add up to 100 percent. |
 | `editions` | A `name`, the titles of its `tracks`, and its own `cap_songs`, `reserve_percent` or `paid_on_percent` if that isn't the contract's. Every track must be on an edition, even if that has no sales. |
 | `contract.controlled_percent` | The percent of the rate per song that the artist's shares are due. |
@@ -135,7 +212,7 @@ history, and negative copies were returned. Without it, they're just the period 
 negative copies are refused.
 
 ## Using the library
-It reads no files itself. In a module in src/:
+The library is in src/songcap/, and reads no files itself. A module in src/ can call it like this:
 
     import ./songcap/album { Album }
     import ./songcap/ledger { Ledger }
@@ -150,8 +227,9 @@ It reads no files itself. In a module in src/:
       }
     }
 
-`Album.new` takes the records in entries.stet in place of JSON. `covers.costs(account.batches)` gives
-the covers' figures, and reports/ turns results into text. `cap.fit` is the cap's rule by itself.
+`Album.new` takes the records in entries.stet in place of JSON. An account has a *batch* for an
+edition's copies under each rate table. `covers.costs(account.batches)` gives the covers' figures, and
+reports/ turns results into text. `cap.fit` is the cap's rule by itself.
 
 `Ledger.settle_quarter(album, rows, quarter)` pays one quarter, and each of its accounts and statements
 has its edition's seven `counts`. The rows are `Movement` records, which `movements.from_csv` reads,
@@ -160,106 +238,56 @@ gives each publisher's total, and `History.up_to(album, rows, quarter)` the hist
 
 ## What's proved
 The proofs start at the records that `Album.new`, `Ledger.settle`, `Ledger.settle_quarter` and
-`History.up_to` are given, and stop at the figures that the reports are given. They cover all entries
-that are accepted. The totals that `summary` and `covers` add up for themselves are only tested.
+`History.up_to` are given, and stop at the figures that the reports are given. The exact statements are
+the claims in the source, which `stet prove --list-claims` lists.
 
-**The entries**
-- Each edition has just its tracks' shares, in order, with the lengths, writers, publishers and
-  percents that the clerk entered. A share is controlled only if its writer is, and each track's
-  shares add up to 100.
-- Every track is on at least one edition.
-- The percents, `reserve_quarters` and the statutory rates are within the limits above.
-- Each edition is given its own `reserve_percent` and `paid_on_percent`, or else the contract's.
-- An exception gives its terms to every share that it names, and to no other. It changes nothing
-  but their rate and whether they're above the cap. A share is above the cap just if an exception for
-  it says true, and never if one says false.
-
-**The sales, without a quarter.** A *batch* is an edition's copies under one rate table.
-- Every copy sold is in just one batch: its edition's, under the table in force on its date.
-- An edition's batches are oldest first, and each has at least one row of sales.
-
-**The sales, by quarter.** These rules account for every copy, but don't say when it's paid for. That
-the right percent is held in reserve, and released in the right quarter, is only tested.
-- For each edition, copies shipped less copies returned to date equal its payable copies to date, plus
-  those in reserve, less returns carried. That holds at the end of the quarter asked for, and of each
-  one in the history.
-- Each quarter so far with a sales row is in the history once, in order, with just its rows' copies
-  shipped and returned.
-- No more copies are paid for under a rate table than were shipped while it was in force.
-- Returns are only carried when nothing is payable or in reserve.
-- A quarter's batches add up to its payable copies. Each has its own table, oldest first, and none is
-  empty.
-- Rows dated after a quarter change nothing in its settlement or in the history up to it, so long as
-  they have a known edition and a rate table.
-- The sales are refused if a row has an unknown edition or no rate table, or if any quarter so far ends
-  with more of an edition returned than shipped to date. Otherwise, counting the copies only fails if
-  a count is too large.
-- In each of the history's rows and totals, writer payments equal the label's cost plus the charge
-  to the artist, and none is negative. The totals are the sums of the rows. That a row's money is what
-  that quarter's statements pay is only tested.
-
-**Each batch,** with or without a quarter
-- An outside writer is paid copies × share × their statutory or negotiated rate, to the nearest cent,
-  whatever the contract says. So the contract reduces a co-written song only in its artist-controlled
-  share.
-- An outside writer is paid at least the full statutory rate, to the nearest cent, unless their rate
-  is from an exception that names them, or names the track and that's a cover.
-- The artist's shares are due the contract's rate or their negotiated one, and the cap for each copy is
-  `cap_songs` songs at `cap_percent` of the rate per song. Both are figured on the edition's
-  `paid_on_percent` of the copies, and rounded once.
-- Shares that are `above_cap` are paid all that they're due, and the cap is raised by just that much.
-- No payment is negative, or more than the share is due.
-- Writer payments equal the label's cost plus the charge to the artist, to the cent.
-- The label's cost is the cap or all that's due, whichever is less. The artist loses exactly what goes
-  over the cap, and isn't charged while a share of theirs under the cap is still paid.
-- Each squeezed share is within a cent of its exact proportion of the room that's left.
-
-**The statements**
-- A publisher with a payment on an edition has just one statement for it, which has all of that
-  publisher's payments and nobody else's.
-- An edition's statements add up to the label's cost plus the charge. In a quarter, each has the
-  edition's counts.
-- Each publisher with a statement has one total, which is the sum of their statements.
-
-**The covers**
-- Every track that was sold with no controlled share is listed once, with what its writers were paid,
-  and no other track is.
-- "Saved if dropped" is how much less would have gone over the cap without that cover.
-- The covers' costs add up to how much less would have gone over it with no covers at all, and none
-  is more than its own "saved if dropped".
-
-**Very large amounts**
-- No sum or index in this project's code can crash it, however large the entries are.
-- A song's rate, a share's due, a statement's total or a cover's figure is refused as too large only if it
-  really doesn't fit in 64 bits.
+- **The album** has just the shares and terms that the clerk entered, within the limits above. Each
+  track's shares add up to 100, and every track is on an edition. An exception changes the terms of
+  every share that it names, and of no other.
+- **Without a quarter,** every copy sold is paid for once, under the rate table in force on its date.
+- **By quarter,** an edition's copies shipped less those returned equal, at each quarter's end, those
+  paid for, plus those in reserve, less returns carried. No more are paid for under a rate table than
+  were shipped under it. Later rows never change a quarter's figures, and the sales are refused if a
+  quarter so far ends with more returned than shipped.
+- **An outside writer** is paid copies × share × rate, to the nearest cent. That rate is at least the
+  statutory one, unless it comes from an exception that names them or names the cover.
+- **The artist's shares and the cap** are figured at the agreed rates, after free goods, and rounded
+  once. A share that's `above_cap` is paid in full, and raises the cap by just that much.
+- **The label's cost** is the cap or all that's due, whichever is less. The artist's shares under the
+  cap are cut in proportion, each to within a cent, and the artist is only charged once those get
+  nothing.
+- **A publisher's statement** for an edition has all of its payments and nobody else's. An edition's
+  statements add up to the label's cost plus the charge, and a publisher's total is the sum of theirs.
+- **Each cover** that was sold is listed once, with what its writers were paid and what dropping it
+  would have saved. The covers' costs add up to what dropping them all would have saved.
+- **The history** lists each quarter with a sales row once, in order, with those rows' copies. Its
+  totals are the sums of its rows, and in each, writer payments equal the label's cost plus the
+  charge.
+- **No sum or index** in this project's code can crash it, however large the entries are.
 
 ## What's only tested
-- Reading the JSON and the CSV, choosing statements by `--publisher`, the printed text and the exit
-  codes.
-- That every row of an accepted sales file is counted, and that no cell in it is ignored.
-- That a valid album is accepted, and that a whole settlement is only refused as too large when it
-  really is. (It's proved that, with no quarter and no reserve, "too large" is the only refusal for
-  sales that have a known edition and a rate table.)
-- That returns cancel the oldest copies, and that a quarter with no row and no release is left out of
-  the history.
-- That a row of the history has the same counts as that quarter has when it's paid by itself.
-- That a `paid_on_percent` of 100 prints the same reports as leaving it out.
-- That any `reserve_percent` above 0 is refused without a quarter.
-- Refusing an exception that matches nothing or repeats a share's rate, an edition with no tracks,
-  a writer who's listed twice on a track, names that differ only in spacing or look the same, and
-  publishers that differ only in spacing and capitals.
-- Which squeezed shares get the odd cents, how the covers' cost is divided among them, and the order
-  of the statements, the publishers' totals and the covers.
+- Reading the JSON and the CSV is only tested, including that no row or cell of the sales is ignored.
+  So are `--publisher`, the printed text and the exit codes.
+- It's only tested that the right percent is held in reserve and released in the right quarter, that
+  returns cancel the oldest copies, and that a reserve is refused without a quarter.
+- It's only tested that a row of the history matches that quarter when it's paid by itself, and that a
+  quarter with no row and no release is left out.
+- It's only tested that a valid album is accepted, and that a whole settlement is only refused as too
+  large when it really is.
+- These refusals are only tested: an exception that matches nothing or repeats a share's rate, an
+  edition with no tracks, a writer who's listed twice on a track, and a name that's spelled in two ways.
+- The summary adds up payments, the label's cost and the charge with the same proved code as the
+  history. That it adds up the right ones is only tested, and so are its total of the cuts and the
+  totals in the headings of `covers`.
+- Tests alone check which shares get the odd cents, how the covers' cost is divided among them, the
+  order of the statements, totals and covers, and that a `paid_on_percent` of 100 changes nothing.
 
-Whole settlements are compared, to the cent, with a plain model on generated albums. Those have
-several editions, writers, publishers and rate tables, fractional shares and rates, free goods, and
-every kind of exception. The reports on such albums are read back and compared with their figures, and
-each due on a statement is worked out again from its printed share, copies and rate. Generated
-histories are paid in each of 20 quarters, and compared with a model that follows every single copy.
+The tests compare whole settlements of generated albums, to the cent, with a plain model that follows
+every single copy through 20 quarters. They also read the reports back, and work out each due on a
+statement again from what it prints. Two scripts run the built command on 500,000 rows of sales: one
+on 50 editions of 2,000 tracks, and one over 40 quarters. Each report takes under a second.
 
-A script runs each command on 50 editions of 2,000 tracks, with 500,000 rows of sales, which
-takes under a second each. Another runs all four reports on 500,000 rows over 40 quarters of an
-ordinary album, which is as quick.
+To check all of this, run `stet prove --thorough` and then `stet test --thorough --scripts`.
 
 ## What's checked at run time
 Each entered value is checked as it's read, such as that a rate or a count isn't negative. In the JSON
